@@ -1,0 +1,96 @@
+// The trees that go in and come out, and the declarations that a typed tree refers to.
+
+part of coerce
+
+// One way to call an operator. An operator may have any number of these.
+pub data Signature<T: Key + Copy + Owned> { operator: Text, parameters: List<T>, returns: T }
+
+// A way to turn a value of one type into another.
+pub data Conversion<T: Key + Copy + Owned> { from: T, to: T, cost: u32, is_lossy: Bool = false }
+
+// An expression as it was written. `allows_loss` is about this node's own value, and says nothing
+// about its arguments.
+pub data Expr<T: Key + Copy + Owned> { node: Node<T>, allows_loss: Bool = false }
+
+// A leaf has a label, which is only carried along, and a type. A call names an operator.
+pub type Node<T: Key + Copy + Owned> = leaf(Text, T) | call(Text, List<Expr<T>>)
+
+// An expression in which each call has a signature and each conversion is a node.
+pub type Typed<T: Key + Copy + Owned> =
+  | leaf(Text, T)
+  | call(Signature<T>, List<Typed<T>>)
+  | convert(Conversion<T>, Typed<T>)
+
+// Makes a literal, a variable or anything else whose type is already known.
+pub fn leaf<T: Key + Copy + Owned>(take label: Text, take own_type: T) -> Expr<T> {
+  Expr { node: :leaf(label, own_type) }
+}
+
+pub fn call<T: Key + Copy + Owned>(take operator: Text, take arguments: List<Expr<T>>) -> Expr<T> {
+  Expr { node: :call(operator, arguments) }
+}
+
+// Lets this expression's value go through lossy conversions. Its arguments aren't affected.
+pub fn Expr.allowing_loss(take self) -> Expr<T> { Expr { node: take @node, allows_loss: true } }
+
+// The type of the tree's value.
+pub fn Typed.result_type(self) -> T {
+  match self {
+    :leaf(_, own_type) => own_type
+    :call(signature, _) => signature.returns
+    :convert(conversion, _) => conversion.to
+  }
+}
+
+// Prints as `+(count, 2.5)`.
+pub Expr<T: Key + Copy + Owned> is Shown {
+  fn text(self) -> Text {
+    var out = ""
+    @write(edit out)
+    out
+  }
+}
+
+fn Expr.write(self, edit out: Text) {
+  match @node {
+    :leaf(label, _) => out.add(label)
+    :call(operator, arguments) => {
+      out.add("{operator}(")
+      for at, argument in arguments {
+        if at > 0 { out.add(", ") }
+        argument.write(edit out)
+      }
+
+      out.add(")")
+    }
+  }
+}
+
+// Prints as `+(count: whole -> decimal, 2.5: decimal): decimal`, with `~>` for a lossy conversion.
+// Every node shows its type, so that two signatures with the same parameters can be told apart.
+pub Typed<T: Key + Copy + Owned + Shown> is Shown {
+  fn text(self) -> Text {
+    var out = ""
+    @write(edit out)
+    out
+  }
+}
+
+fn Typed.write<T: Key + Copy + Owned + Shown>(self, edit out: Text) {
+  match self {
+    :leaf(label, own_type) => out.add("{label}: {own_type}")
+    :call(signature, arguments) => {
+      out.add("{signature.operator}(")
+      for at, argument in arguments {
+        if at > 0 { out.add(", ") }
+        argument.write(edit out)
+      }
+
+      out.add("): {signature.returns}")
+    }
+    :convert(conversion, inner) => {
+      inner.write(edit out)
+      out.add(" {if conversion.is_lossy { "~>" } else { "->" }} {conversion.to}")
+    }
+  }
+}

@@ -1,0 +1,26 @@
+import coerce { Conversion, Expr, Signature, Typed, call, leaf }
+
+type Kind = whole | decimal
+
+test "an expression prints as nested calls" {
+  expr: Expr<Kind> = call("+", [leaf("count", :whole), call("pi", [])])
+  expect "{expr}" == "+(count, pi())"
+}
+
+test "allowing a loss marks one node, and not its arguments" {
+  price: Expr<Kind> = leaf("price", :decimal)
+  expect call("abs", [price]).allowing_loss()
+    == Expr { node: :call("abs", [price]), allows_loss: true }
+  expect not price.allows_loss
+}
+
+test "a typed tree prints every type, and marks the lossy conversions" {
+  widen = Conversion<Kind> { from: :whole, to: :decimal, cost: 1 }
+  truncate = Conversion<Kind> { from: :decimal, to: :whole, cost: 3, is_lossy: true }
+  add = Signature<Kind> { operator: "+", parameters: [:decimal, :decimal], returns: :decimal }
+  sum: Typed<Kind> = :call(add, [:convert(widen, :leaf("count", :whole)), :leaf("2.5", :decimal)])
+  truncated: Typed<Kind> = :convert(truncate, sum)
+
+  expect sum.result_type() == :decimal and truncated.result_type() == :whole
+  expect "{truncated}" == "+(count: whole -> decimal, 2.5: decimal): decimal ~> whole"
+}
