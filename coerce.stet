@@ -5,4 +5,6 @@
 
 pub module
 
-part parts/trees
+import graph { Graph }
+
+part parts/trees, parts/rules

@@ -1,0 +1,55 @@
+// A language's signatures and conversions, indexed for lookup.
+
+part of coerce
+
+// Build this once, and use it for any number of expressions.
+pub type Rules<T: Key + Copy + Owned> {
+  by_operator: Map<Text, List<Signature<T>>>,
+  by_source: Map<T, List<Conversion<T>>>,
+  by_target: Map<T, List<Conversion<T>>>,
+}
+
+// Each of these types converts to the next for free, and the last to the first. A value could go
+// around any number of times, so it would have endlessly many equally cheap typings.
+pub data FreeLoop<T: Key + Copy + Owned> { types: List<T> }
+
+FreeLoop<T: Key + Copy + Owned + Shown> is Shown {
+  fn text(self) -> Text {
+    names = @types.map(each_type => "{each_type}").join(", ")
+    "the conversions between {names} form a loop that costs nothing, so give one of them a cost"
+  }
+}
+
+// A conversion from a type to itself is ignored, so a table of costs may include its diagonal.
+pub fn Rules.new(signatures: [Signature<T>], conversions: [Conversion<T>]) -> Rules<T>
+    fails FreeLoop<T> {
+  useful = conversions.filter(conversion => conversion.from != conversion.to)
+  refuse_free_loops(useful)
+
+  Rules {
+    by_operator: signatures.group_by(signature => signature.operator),
+    by_source: useful.group_by(conversion => conversion.from),
+    by_target: useful.group_by(conversion => conversion.to),
+  }
+}
+
+fn refuse_free_loops<T: Key + Copy + Owned>(conversions: [Conversion<T>]) fails FreeLoop<T> {
+  free =
+    conversions.filter(conversion => conversion.cost == 0).group_by(conversion => conversion.from)
+
+  // A type with no free way out can't be on a loop, so it needs no node.
+  types = free.keys()
+  var node_of = Map<T, Int>()
+  for node, each_type in types { node_of[each_type] = node }
+  successors = free.map((_, ways_out) => ways_out.filter_map(way => node_of.get(way.to)))
+
+  _ = Graph.of_lists(successors).reverse_toposort() catch cycle {
+    fail FreeLoop { types: cycle.nodes.map(node => types[node]) }
+  }
+}
+
+fn Rules.signatures_of(self, operator: Str) -> [Signature<T>] { @by_operator.get(operator) else [] }
+
+fn Rules.conversions_from(self, source: T) -> [Conversion<T>] { @by_source.get(source) else [] }
+
+fn Rules.conversions_to(self, target: T) -> [Conversion<T>] { @by_target.get(target) else [] }
