@@ -7,4 +7,11 @@ pub module
 
 import graph { Graph }
 
-part parts/trees, parts/rules
+part parts/trees, parts/rules, parts/costs
+
+// Trees are walked by recursion, so one with more levels than this fails with TooDeep before it can
+// overflow the stack.
+pub const max_levels = 4096
+
+// Returns every type that the expression can be given, with the lowest cost of giving it that type.
+pub fn Rules.costs(self, expr: Expr<T>) -> Map<T, Int> fails TooDeep { @price(expr).costs }
