@@ -7,11 +7,21 @@ pub module
 
 import graph { Graph }
 
-part parts/trees, parts/rules, parts/costs
+part parts/trees, parts/rules, parts/costs, parts/choices
 
 // Trees are walked by recursion, so one with more levels than this fails with TooDeep before it can
-// overflow the stack.
+// overflow the stack. A conversion that has to be inserted counts as a level.
 pub const max_levels = 4096
+
+pub type Outcome<T: Key + Copy + Owned> = typed(Typed<T>) | untypable
+
+// Gives the expression the wanted type, at the lowest total cost of conversions.
+pub fn Rules.resolve(self, expr: Expr<T>, wanted: T) -> Outcome<T> fails TooDeep {
+  priced = @price(expr)
+  if not priced.costs.has(wanted) { return :untypable }
+
+  :typed(@build(expr, priced, @cheapest_step(expr, priced, wanted)))
+}
 
 // Returns every type that the expression can be given, with the lowest cost of giving it that type.
 pub fn Rules.costs(self, expr: Expr<T>) -> Map<T, Int> fails TooDeep { @price(expr).costs }

@@ -33,12 +33,29 @@ pub fn call<T: Key + Copy + Owned>(take operator: Text, take arguments: List<Exp
 // Lets this expression's value go through lossy conversions. Its arguments aren't affected.
 pub fn Expr.allowing_loss(take self) -> Expr<T> { Expr { node: take @node, allows_loss: true } }
 
+// A leaf has none.
+pub fn Expr.arguments(self) -> [Expr<T>] {
+  match @node {
+    :leaf(_, _) => []
+    :call(_, arguments) => arguments
+  }
+}
+
 // The type of the tree's value.
 pub fn Typed.result_type(self) -> T {
   match self {
     :leaf(_, own_type) => own_type
     :call(signature, _) => signature.returns
     :convert(conversion, _) => conversion.to
+  }
+}
+
+// The total cost of the tree's conversions.
+pub fn Typed.cost(self) -> Int {
+  match self {
+    :leaf(_, _) => 0
+    :call(_, arguments) => arguments.sum(argument => argument.cost())
+    :convert(conversion, inner) => inner.cost() + conversion.cost
   }
 }
 

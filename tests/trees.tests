@@ -22,5 +22,6 @@ test "a typed tree prints every type, and marks the lossy conversions" {
   truncated: Typed<Kind> = :convert(truncate, sum)
 
   expect sum.result_type() == :decimal and truncated.result_type() == :whole
+  expect sum.cost() == 1 and truncated.cost() == 4
   expect "{truncated}" == "+(count: whole -> decimal, 2.5: decimal): decimal ~> whole"
 }

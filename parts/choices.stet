@@ -1,0 +1,59 @@
+// The pass down the tree, which chooses signatures and inserts conversions.
+
+part of coerce
+
+// The top node of a typed tree, without what's below it.
+type Step<T: Key + Copy + Owned> = leaf(Text, T) | call(Signature<T>) | convert(Conversion<T>)
+
+// Every step that can be at the top of a cheapest way to give a node the target type.
+fn Rules.cheapest_steps(self, expr: Expr<T>, priced: Priced<T>, target: T) -> List<Step<T>> {
+  var steps = List<Step<T>>()
+  lowest = priced.costs.get(target) else return steps
+
+  match expr.node {
+    :leaf(label, own_type) => if own_type == target { steps.push(:leaf(label, own_type)) }
+    :call(operator, _) => for signature in @signatures_of(operator) {
+      if signature.returns == target
+          and arguments_cost(signature.parameters, priced.arguments) == lowest {
+        steps.push(:call(signature))
+      }
+    }
+  }
+
+  for conversion in @conversions_to(target) {
+    if conversion.is_allowed(expr.allows_loss)
+        and priced.costs.get(conversion.from) == lowest - conversion.cost {
+      steps.push(:convert(conversion))
+    }
+  }
+
+  steps
+}
+
+fn Rules.cheapest_step(self, expr: Expr<T>, priced: Priced<T>, target: T) -> Step<T> {
+  var steps = @cheapest_steps(expr, priced, target)
+  steps.pop() else panic("a type that has a cost was reached by some step")
+}
+
+// Builds a cheapest typed tree that has the step at its top.
+fn Rules.build(self, expr: Expr<T>, priced: Priced<T>, take step: Step<T>) -> Typed<T>
+    fails TooDeep {
+  max_depth max_levels
+
+  match take step {
+    :leaf(label, own_type) => :leaf(label, own_type)
+    :call(signature) => {
+      var arguments = List<Typed<T>>()
+      for at, argument in expr.arguments() {
+        below = @cheapest_step(argument, priced.arguments[at], signature.parameters[at])
+        arguments.push(@build(argument, priced.arguments[at], below))
+      }
+
+      :call(signature, arguments)
+    }
+    :convert(conversion) => {
+      inner = @build(expr, priced, @cheapest_step(expr, priced, conversion.from))
+      :convert(conversion, inner)
+    }
+  }
+}
