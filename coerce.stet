@@ -7,18 +7,18 @@ pub module
 
 import graph { Graph }
 
-part parts/trees, parts/rules, parts/costs, parts/choices
+part parts/trees, parts/rules, parts/costs, parts/choices, parts/untypable
 
 // Trees are walked by recursion, so one with more levels than this fails with TooDeep before it can
 // overflow the stack. A conversion that has to be inserted counts as a level.
 pub const max_levels = 4096
 
-pub type Outcome<T: Key + Copy + Owned> = typed(Typed<T>) | untypable
+pub type Outcome<T: Key + Copy + Owned> = typed(Typed<T>) | untypable(Untypable<T>)
 
 // Gives the expression the wanted type, at the lowest total cost of conversions.
 pub fn Rules.resolve(self, expr: Expr<T>, wanted: T) -> Outcome<T> fails TooDeep {
   priced = @price(expr)
-  if not priced.costs.has(wanted) { return :untypable }
+  if not priced.costs.has(wanted) { return :untypable(@explain(expr, priced, wanted)) }
 
   :typed(@build(expr, priced, @cheapest_step(expr, priced, wanted)))
 }

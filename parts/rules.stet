@@ -15,7 +15,7 @@ pub data FreeLoop<T: Key + Copy + Owned> { types: List<T> }
 
 FreeLoop<T: Key + Copy + Owned + Shown> is Shown {
   fn text(self) -> Text {
-    names = @types.map(each_type => "{each_type}").join(", ")
+    names = listed(@types, ", ")
     "the conversions between {names} form a loop that costs nothing, so give one of them a cost"
   }
 }
