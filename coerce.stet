@@ -7,20 +7,26 @@ pub module
 
 import graph { Graph }
 
-part parts/trees, parts/rules, parts/costs, parts/choices, parts/untypable
+part parts/trees, parts/rules, parts/costs, parts/choices, parts/ties, parts/untypable
 
 // Trees are walked by recursion, so one with more levels than this fails with TooDeep before it can
 // overflow the stack. A conversion that has to be inserted counts as a level.
 pub const max_levels = 4096
 
-pub type Outcome<T: Key + Copy + Owned> = typed(Typed<T>) | untypable(Untypable<T>)
+pub type Outcome<T: Key + Copy + Owned> =
+  | typed(Typed<T>)
+  | ambiguous(Ambiguity<T>)
+  | untypable(Untypable<T>)
 
 // Gives the expression the wanted type, at the lowest total cost of conversions.
 pub fn Rules.resolve(self, expr: Expr<T>, wanted: T) -> Outcome<T> fails TooDeep {
   priced = @price(expr)
   if not priced.costs.has(wanted) { return :untypable(@explain(expr, priced, wanted)) }
 
-  :typed(@build(expr, priced, @cheapest_step(expr, priced, wanted)))
+  tree = @build(expr, priced, @cheapest_step(expr, priced, wanted))
+  rival = @find_rival(expr, priced, tree) else return :typed(tree)
+  path = rival.path_up.reversed()
+  :ambiguous(Ambiguity { path, subtree: expr.at(path), first: tree, second: rival.tree })
 }
 
 // Returns every type that the expression can be given, with the lowest cost of giving it that type.

@@ -41,6 +41,12 @@ pub fn Expr.arguments(self) -> [Expr<T>] {
   }
 }
 
+// The subtree that a path leads to, by the position of an argument at each level.
+fn Expr.at(self, path: [Size]) -> read Expr<T> {
+  [position, ..] = path else return self
+  @arguments()[position].at(path[1..])
+}
+
 // The type of the tree's value.
 pub fn Typed.result_type(self) -> T {
   match self {

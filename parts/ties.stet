@@ -1,0 +1,66 @@
+// Looks for a second typing that's as cheap as the one that was built.
+//
+// Two cheapest typings agree from the root down to some node, where they take different steps. So
+// it's enough to look for a second step at each node of the first, and a tie in a type that the
+// first doesn't use is never reported.
+
+part of coerce
+
+// `first` and `second` are cheapest typings of the whole expression, and differ only inside
+// `subtree`. `path` leads there from the root, by the position of an argument at each level.
+pub data Ambiguity<T: Key + Copy + Owned> {
+  path: List<Size>,
+  subtree: Expr<T>,
+  first: Typed<T>,
+  second: Typed<T>,
+}
+
+Ambiguity<T: Key + Copy + Owned + Shown> is Shown {
+  fn text(self) -> Text {
+    "{@subtree} is ambiguous, as these both cost {@first.cost()}:\n  {@first}\n  {@second}"
+  }
+}
+
+// The path to where it differs is built on the way up, so it begins at that node.
+type Rival<T: Key + Copy + Owned> { tree: Typed<T>, path_up: List<Size> }
+
+// Returns another typing with the type and the cost of `tree`, which has to be a cheapest one. It
+// differs at the first tie in reading order.
+fn Rules.find_rival(self, expr: Expr<T>, priced: Priced<T>, tree: Typed<T>) -> Rival<T>?
+    fails TooDeep {
+  for step in @cheapest_steps(expr, priced, tree.result_type()) {
+    if not tree.has_at_top(step) {
+      return Rival { tree: @build(expr, priced, step), path_up: [] }
+    }
+  }
+
+  match tree {
+    :leaf(_, _) => none
+    :call(signature, arguments) => {
+      for at, argument in arguments {
+        var rival = @find_rival(expr.arguments()[at], priced.arguments[at], argument) else continue
+
+        // Copying the replaced argument too, at every level, would take quadratic time.
+        var changed = copy arguments[..at]
+        changed.push(take rival.tree)
+        changed.extend(arguments[at + 1..])
+        rival.path_up.push(at)
+        return Rival { tree: :call(signature, changed), path_up: take rival.path_up }
+      }
+
+      none
+    }
+    :convert(conversion, inner) => {
+      rival = try @find_rival(expr, priced, inner)
+      Rival { tree: :convert(conversion, rival.tree), path_up: rival.path_up }
+    }
+  }
+}
+
+fn Typed.has_at_top(self, step: Step<T>) -> Bool {
+  match step {
+    :leaf(_, _) => self is :leaf(_, _)
+    :call(signature) => self is :call(own, _) and own == signature
+    :convert(conversion) => self is :convert(own, _) and own == conversion
+  }
+}
