@@ -1,0 +1,200 @@
+// Compares the package with a model that lists every typing of an expression, on random languages.
+// The model uses the package's data types, but calls none of its functions.
+
+import coerce { Conversion, Expr, Outcome, Rules, Signature, Typed }
+import random
+
+type Language { signatures: List<Signature<Int>>, conversions: List<Conversion<Int>> }
+
+// `visited` has the types that the top node's value has had, ending with the one that it has now.
+type Typing { tree: Typed<Int>, returns: Int, cost: Int, visited: List<Int> }
+
+// Leaves out only the typings that convert a value back to a type that it has had, which can't be
+// the cheapest unless the language has a free loop.
+fn Language.typings(self, expr: Expr<Int>) -> List<Typing> {
+  var all: List<Typing> = match expr.node {
+    :leaf(label, own) => [Typing { tree: :leaf(label, own), returns: own, cost: 0, visited: [own] }]
+    :call(operator, arguments) => @call_typings(operator, arguments.map(each => @typings(each)))
+  }
+
+  var at = 0
+  while at < all.size {
+    inner = copy all[at]
+    at += 1
+    for conversion in @conversions {
+      if conversion.from != inner.returns or inner.visited.has(conversion.to) { continue }
+      if conversion.is_lossy and not expr.allows_loss { continue }
+      all.push(Typing {
+        tree: :convert(conversion, inner.tree),
+        returns: conversion.to,
+        cost: inner.cost + conversion.cost,
+        visited: inner.visited + [conversion.to],
+      })
+    }
+  }
+
+  all
+}
+
+fn Language.call_typings(self, operator: Str, arguments: [List<Typing>]) -> List<Typing> {
+  var all = List<Typing>()
+  for signature in @signatures {
+    if signature.operator != operator or signature.parameters.size != arguments.size { continue }
+
+    var rows: List<List<Typing>> = [[]]
+    for at, choices in arguments {
+      fitting = choices.filter(choice => choice.returns == signature.parameters[at])
+      rows = rows.flat_map(row => fitting.map(choice => row + [choice]))
+    }
+
+    for row in rows {
+      all.push(Typing {
+        tree: :call(signature, row.map(argument => argument.tree)),
+        returns: signature.returns,
+        cost: row.sum(argument => argument.cost),
+        visited: [signature.returns],
+      })
+    }
+  }
+
+  all
+}
+
+fn Language.has_free_loop(self) -> Bool {
+  free =
+    @conversions.filter(conversion => conversion.cost == 0 and conversion.from != conversion.to)
+
+  // A walk with more steps than there are types has to go around a loop.
+  var ends = List.filled_by(type_count, n => n)
+  for _ in 0..type_count {
+    ends = free.filter(step => ends.has(step.from)).map(step => step.to)
+  }
+
+  not ends.is_empty()
+}
+
+type Subtree { path: List<Size>, expr: Expr<Int> }
+
+// Lists them in reading order.
+fn subtrees(expr: Expr<Int>, path: List<Size> = []) -> List<Subtree> {
+  var all: List<Subtree> = [Subtree { path, expr }]
+  if expr.node is :call(_, arguments) {
+    for at, argument in arguments { all.append(subtrees(argument, path + [at])) }
+  }
+
+  all
+}
+
+// Whether the trees differ at the node that the path leads to, and nowhere outside its subtree.
+fn differ_at(a: Typed<Int>, b: Typed<Int>, path: [Size]) -> Bool {
+  match (a, b) {
+    (:convert(one, below_a), :convert(other, below_b)) if one == other =>
+      differ_at(below_a, below_b, path)
+    (:call(one, below_a), :call(other, below_b)) if one == other => {
+      [at, ..] = path else return false
+      below_a[..at] == below_b[..at]
+        and below_a[at + 1..] == below_b[at + 1..]
+        and differ_at(below_a[at], below_b[at], path[1..])
+    }
+    else => path.is_empty() and a != b
+  }
+}
+
+const type_count = 4
+
+// Each operator's name is its number of arguments.
+fn random_language(edit rng: random.Rng) -> Language {
+  var language = Language { signatures: [], conversions: [] }
+  for _ in 0..10 + rng.below(16) {
+    arity = rng.below(4)
+    parameters = List.filled_by(arity, _ => rng.below(type_count))
+    language.signatures.push_unique(Signature {
+      operator: "{arity}",
+      parameters,
+      returns: rng.below(type_count),
+    })
+  }
+
+  for _ in 0..rng.below(9) {
+    language.conversions.push_unique(Conversion {
+      from: rng.below(type_count),
+      to: rng.below(type_count),
+      cost: u32(rng.below(3)),
+      is_lossy: rng.below(4) == 0,
+    })
+  }
+
+  language
+}
+
+// The number of typings grows exponentially, so the tree has only the given number of nodes.
+fn random_expr(edit rng: random.Rng, size: Int) -> Expr<Int> {
+  allows_loss = rng.below(2) == 0
+  if size == 1 and rng.below(8) > 0 {
+    return Expr { node: :leaf("x{rng.below(9)}", rng.below(type_count)), allows_loss }
+  }
+
+  var arguments = List<Expr<Int>>(), left = size - 1
+  while left > 0 {
+    share = 1 + rng.below(left)
+    arguments.push(random_expr(edit rng, share))
+    left -= share
+  }
+
+  name = if rng.below(20) == 0 { rng.below(5) } else { arguments.size }
+  Expr { node: :call("{name}", arguments), allows_loss }
+}
+
+// Checks one random case, and says what kind it was.
+fn check_case(seed: u16) -> Str {
+  var rng = random.new(u64(seed))
+  language = random_language(edit rng)
+  size = 1 + rng.below(6)
+  expr = random_expr(edit rng, size)
+  wanted = rng.below(type_count)
+
+  rules = Rules.new(language.signatures, language.conversions) catch _ {
+    expect language.has_free_loop()
+    return "free loop"
+  }
+
+  expect not language.has_free_loop()
+
+  all = language.typings(expr).sorted_by(typing => typing.cost)
+  var lowest = Map<Int, Int>()
+  for typing in all { _ = lowest.get_or_insert(typing.returns, typing.cost) }
+  expect rules.costs(expr) == lowest
+
+  cheapest = all
+    .filter(typing => typing.returns == wanted and typing.cost == lowest[wanted])
+    .map(typing => typing.tree)
+
+  match rules.resolve(expr, wanted) {
+    :typed(tree) => {
+      expect cheapest == [tree] and tree.cost() == lowest[wanted]
+      if expr.node is :leaf(_, _) { "typed leaf" } else { "typed call" }
+    }
+    :ambiguous(found) => {
+      expect cheapest.has(found.first) and cheapest.has(found.second)
+      expect differ_at(found.first, found.second, found.path)
+      expect subtrees(expr).has(Subtree { path: found.path, expr: found.subtree })
+      if found.path.is_empty() { "tie at the root" } else { "tie inside" }
+    }
+    :untypable(found) => {
+      hopeless = subtrees(expr).filter(each => language.typings(each.expr).is_empty())
+      smallest = hopeless.min_by(each => subtrees(each.expr).size) else Subtree { path: [], expr }
+      expect cheapest.is_empty()
+      expect Subtree { path: found.path, expr: found.subtree } == smallest
+      expect (found.reason is :not_wanted_type(_, _)) == hopeless.is_empty()
+      if found.path.is_empty() { "untypable root" } else { "untypable inside" }
+    }
+  }
+}
+
+test "it agrees with a list of every typing" (seed: u16) { _ = check_case(seed) }
+
+test "it agrees on a fixed run of cases, which has every kind of outcome" {
+  var kinds = Map<Text, Int>()
+  for seed in 0..4000 { kinds.increment(check_case(u16(seed))) }
+  expect kinds.size == 7 and kinds.all((_, count) => count >= 50)
+}
