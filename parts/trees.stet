@@ -65,29 +65,33 @@ pub fn Typed.cost(self) -> Int {
   }
 }
 
-// Prints as `+(count, 2.5)`.
+// Prints as `+(count, 2.5)`. This doesn't recurse, so a tree that was too deep can still be logged.
 pub Expr<T: Key + Copy + Owned> is Shown {
   fn text(self) -> Text {
-    var out = ""
-    @write(edit out)
+    var out = "", pending = List<Piece<T>>()
+    pending.push(:subtree(self))
+    while pending.pop() is some(piece) {
+      match piece {
+        :punctuation(mark) => out.add(mark)
+        :subtree(expr) => match expr.node {
+          :leaf(label, _) => out.add(label)
+          :call(operator, arguments) => {
+            out.add("{operator}(")
+            pending.push(:punctuation(")"))
+            for at, argument in reverse arguments {
+              pending.push(:subtree(argument))
+              if at > 0 { pending.push(:punctuation(", ")) }
+            }
+          }
+        }
+      }
+    }
+
     out
   }
 }
 
-fn Expr.write(self, edit out: Text) {
-  match @node {
-    :leaf(label, _) => out.add(label)
-    :call(operator, arguments) => {
-      out.add("{operator}(")
-      for at, argument in arguments {
-        if at > 0 { out.add(", ") }
-        argument.write(edit out)
-      }
-
-      out.add(")")
-    }
-  }
-}
+type Piece<T: Key + Copy + Owned> = punctuation(Str) | subtree(read Expr<T>)
 
 // Prints as `+(count: whole -> decimal, 2.5: decimal): decimal`, with `~>` for a lossy conversion.
 // Every node shows its type, so that two signatures with the same parameters can be told apart.

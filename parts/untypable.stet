@@ -33,36 +33,28 @@ fn listed<T: Shown>(types: [T], separator: Str) -> Text {
 
 // Explains why the expression can't be given the wanted type.
 fn Rules.explain(self, expr: Expr<T>, priced: Priced<T>, wanted: T) -> Untypable<T> {
-  if priced.survey().smallest is some(culprit) {
-    return @explain_at(expr, priced, culprit.path_up.reversed(), 0)
+  culprit = priced.survey().smallest else return Untypable {
+    path: [],
+    subtree: expr,
+    reason: :not_wanted_type(wanted, priced.types()),
   }
 
-  Untypable { path: [], subtree: expr, reason: :not_wanted_type(wanted, priced.types()) }
+  path = culprit.path_up.reversed()
+  subtree = expr.at(path)
+  :call(operator, _) = subtree.node else panic("a leaf always has its own type")
+  reason = @why_no_signature_fits(operator, priced.at(path).arguments)
+  Untypable { path, subtree, reason }
 }
 
-// Explains a call that has no type at all. `expr` is `level` steps along the path to it.
-fn Rules.explain_at(
-  self,
-  expr: Expr<T>,
-  priced: Priced<T>,
-  path: [Size],
-  level: Size,
-) -> Untypable<T> {
-  if path.get(level) is some(at) {
-    return @explain_at(expr.arguments()[at], priced.arguments[at], path, level + 1)
-  }
-
-  :call(operator, arguments) = expr.node else panic("a leaf always has its own type")
+fn Rules.why_no_signature_fits(self, operator: Str, arguments: [Priced<T>]) -> Reason<T> {
   signatures = @signatures_of(operator)
-  reason: Reason<T> = if signatures.is_empty() {
+  if signatures.is_empty() {
     :unknown_operator
   } else if signatures.all(signature => signature.parameters.size != arguments.size) {
     :wrong_argument_count
   } else {
-    :no_signature_fits(priced.arguments.map(argument => argument.types()))
+    :no_signature_fits(arguments.map(argument => argument.types()))
   }
-
-  Untypable { path, subtree: expr, reason }
 }
 
 // A tree's number of nodes, and its smallest subtree that has no type at all.
@@ -85,6 +77,11 @@ fn Priced.survey(self) -> Survey {
 
   if smallest is none and @costs.is_empty() { smallest = Culprit { size, path_up: [] } }
   Survey { size, smallest }
+}
+
+fn Priced.at(self, path: [Size]) -> read Priced<T> {
+  [position, ..] = path else return self
+  @arguments[position].at(path[1..])
 }
 
 fn Priced.types(self) -> List<T> {
