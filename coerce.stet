@@ -8,6 +8,7 @@ pub module
 import graph { Graph }
 
 part parts/trees, parts/rules, parts/costs, parts/choices, parts/ties, parts/untypable
+part parts/meaning
 
 // Trees are walked by recursion, so one with more levels than this fails with TooDeep before it can
 // overflow the stack. A conversion that has to be inserted counts as a level.
@@ -20,6 +21,8 @@ pub type Outcome<T: Key + Copy + Owned> =
 
 // Gives the expression the wanted type, at the lowest total cost of conversions.
 pub fn Rules.resolve(self, expr: Expr<T>, wanted: T) -> Outcome<T> fails TooDeep {
+  claim if succeeds and result is :typed(tree) { @is_typing(tree, expr, wanted) }
+
   priced = @price(expr)
   if not priced.costs.has(wanted) { return :untypable(@explain(expr, priced, wanted)) }
 

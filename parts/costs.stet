@@ -7,12 +7,19 @@ type Priced<T: Key + Copy + Owned> { costs: Map<T, Int>, arguments: List<Priced<
 
 fn Rules.price(self, expr: Expr<T>) -> Priced<T> fails TooDeep {
   max_depth max_levels
+  claim if succeeds { result.mirrors(expr) }
 
   var costs = Map<T, Int>(), arguments = List<Priced<T>>()
   match expr.node {
     :leaf(_, own_type) => costs[own_type] = 0
     :call(operator, written) => {
-      for argument in written { arguments.push(@price(argument)) }
+      for at, argument in written {
+        invariant arguments.size == at
+        invariant every done in 0..at { arguments[done].mirrors(written[done]) }
+
+        arguments.push(@price(argument))
+      }
+
       costs = call_costs(@signatures_of(operator), arguments)
     }
   }
@@ -74,3 +81,8 @@ fn improves<T: Key + Copy + Owned>(costs: Map<T, Int>, target: T, cost: Int) -> 
 }
 
 fn is_cheaper<T: Key + Copy + Owned>(a: Reached<T>, b: Reached<T>) -> Bool { a.cost < b.cost }
+
+spec fn Priced.mirrors(self, expr: Expr<T>) -> Bool {
+  @arguments.size == expr.arguments().size
+    and every at in 0..@arguments.size { @arguments[at].mirrors(expr.arguments()[at]) }
+}

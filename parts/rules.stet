@@ -8,6 +8,18 @@ pub type Rules<T: Key + Copy + Owned> {
   by_source: Map<T, List<Conversion<T>>>,
   by_target: Map<T, List<Conversion<T>>>,
 }
+  claim every operator, group in @by_operator {
+    every each in group { each.operator == operator }
+  }
+  claim every source, group in @by_source {
+    every each in group { each.from == source }
+  }
+  claim every target, group in @by_target {
+    every each in group { each.to == target }
+  }
+  claim every each: Conversion<T> {
+    @has_conversion(each) == (@by_target.get(each.to) is some(group) and group.has(each))
+  }
 
 // Each of these types converts to the next for free, and the last to the first. A value could go
 // around any number of times, so it would have endlessly many equally cheap typings.
@@ -23,6 +35,16 @@ FreeLoop<T: Key + Copy + Owned + Shown> is Shown {
 // A conversion from a type to itself is ignored, so a table of costs may include its diagonal.
 pub fn Rules.new(signatures: [Signature<T>], conversions: [Conversion<T>]) -> Rules<T>
     fails FreeLoop<T> {
+  claim if succeeds {
+    every each: Signature<T> { result.has_signature(each) == signatures.has(each) }
+  }
+
+  claim if succeeds {
+    every each: Conversion<T> {
+      result.has_conversion(each) == (conversions.has(each) and each.from != each.to)
+    }
+  }
+
   useful = conversions.filter(conversion => conversion.from != conversion.to)
   refuse_free_loops(useful)
 

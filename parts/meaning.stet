@@ -1,0 +1,33 @@
+// The definitions in which the package's claims are written. They're never compiled.
+
+part of coerce
+
+pub spec fn Rules.has_signature(self, signature: Signature<T>) -> Bool {
+  @by_operator.get(signature.operator) is some(group) and group.has(signature)
+}
+
+pub spec fn Rules.has_conversion(self, conversion: Conversion<T>) -> Bool {
+  @by_source.get(conversion.from) is some(group) and group.has(conversion)
+}
+
+// Whether the tree is a typing of the expression, with its value of the given type. It has the same
+// leaves and operators in the same places, each operator receives exactly the types that it
+// declares, and each conversion is a declared one, which is lossy only if its node allows that.
+pub spec fn Rules.is_typing(self, tree: Typed<T>, expr: Expr<T>, wanted: T) -> Bool {
+  match tree {
+    :leaf(label, own_type) => own_type == wanted and expr.node == :leaf(label, own_type)
+    :call(signature, arguments) => @has_signature(signature)
+      and signature.returns == wanted
+      and expr.node is :call(operator, written)
+      and signature.operator == operator
+      and arguments.size == written.size
+      and arguments.size == signature.parameters.size
+      and every at in 0..arguments.size {
+        @is_typing(arguments[at], written[at], signature.parameters[at])
+      }
+    :convert(conversion, inner) => @has_conversion(conversion)
+      and conversion.to == wanted
+      and (expr.allows_loss or not conversion.is_lossy)
+      and @is_typing(inner, expr, conversion.from)
+  }
+}

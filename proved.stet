@@ -1,0 +1,14 @@
+// This file is only here for its proofs, and the package's users can't import it.
+//
+// A generic function is proved for the types that it's called with, so this calls each with Text.
+
+import ./coerce { Conversion, Expr, FreeLoop, Outcome, Rules, Signature }
+
+pub fn resolve_text(
+  signatures: [Signature<Text>],
+  conversions: [Conversion<Text>],
+  expr: Expr<Text>,
+  wanted: Text,
+) -> Outcome<Text> fails FreeLoop<Text> | TooDeep {
+  Rules.new(signatures, conversions).resolve(expr, wanted)
+}
