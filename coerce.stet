@@ -8,7 +8,7 @@ pub module
 import graph { Graph }
 
 part parts/trees, parts/rules, parts/costs, parts/choices, parts/ties, parts/untypable
-part parts/meaning
+part parts/meaning, parts/lemmas
 
 // Trees are walked by recursion, so one with more levels than this fails with TooDeep before it can
 // overflow the stack. A conversion that has to be inserted counts as a level.
@@ -21,9 +21,18 @@ pub type Outcome<T: Key + Copy + Owned> =
 
 // Gives the expression the wanted type, at the lowest total cost of conversions.
 pub fn Rules.resolve(self, expr: Expr<T>, wanted: T) -> Outcome<T> fails TooDeep {
-  claim if succeeds and result is :typed(tree) { @is_typing(tree, expr, wanted) }
+  claim if succeeds and result is :typed(tree) { @is_cheapest(tree, expr, wanted) }
+  claim if succeeds and result is :untypable(_) {
+    every tree: Typed<T> { not @is_typing(tree, expr, wanted) }
+  }
 
   priced = @price(expr)
+  prove every other: Typed<T> {
+    if @is_typing(other, expr, wanted) { is_at_most(priced.costs, wanted, other.total_cost()) }
+  } by {
+    costs_are_lower_bounds(self, priced, other, expr, wanted)
+  }
+
   if not priced.costs.has(wanted) { return :untypable(@explain(expr, priced, wanted)) }
 
   tree = @build(expr, priced, @cheapest_step(expr, priced, wanted))

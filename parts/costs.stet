@@ -7,7 +7,7 @@ type Priced<T: Key + Copy + Owned> { costs: Map<T, Int>, arguments: List<Priced<
 
 fn Rules.price(self, expr: Expr<T>) -> Priced<T> fails TooDeep {
   max_depth max_levels
-  claim if succeeds { result.mirrors(expr) }
+  claim if succeeds { @is_priced(result, expr) }
 
   var costs = Map<T, Int>(), arguments = List<Priced<T>>()
   match expr.node {
@@ -15,7 +15,7 @@ fn Rules.price(self, expr: Expr<T>) -> Priced<T> fails TooDeep {
     :call(operator, written) => {
       for at, argument in written {
         invariant arguments.size == at
-        invariant every done in 0..at { arguments[done].mirrors(written[done]) }
+        invariant every done in 0..at { @is_priced(arguments[done], written[done]) }
 
         arguments.push(@price(argument))
       }
@@ -33,8 +33,12 @@ fn call_costs<T: Key + Copy + Owned>(
   signatures: [Signature<T>],
   arguments: [Priced<T>],
 ) -> Map<T, Int> {
+  claim every each in signatures { covers_call(result, each, arguments) }
+
   var costs = Map<T, Int>()
-  for signature in signatures {
+  for at, signature in signatures {
+    invariant every done in 0..at { covers_call(costs, signatures[done], arguments) }
+
     cost = arguments_cost(signature.parameters, arguments) else continue
     if improves(costs, signature.returns, cost) { costs[signature.returns] = cost }
   }
@@ -44,10 +48,19 @@ fn call_costs<T: Key + Copy + Owned>(
 
 // The lowest cost of giving each argument its parameter's type, or none if that can't be done.
 fn arguments_cost<T: Key + Copy + Owned>(parameters: [T], arguments: [Priced<T>]) -> Int? {
+  claim (result is not none) == fits(parameters, arguments)
+  claim if result is some(total) { total == lowest_total(parameters, arguments, arguments.size) }
+
   if parameters.size != arguments.size { return none }
 
   var total = 0
-  for at, parameter in parameters { total += try arguments[at].costs.get(parameter) }
+  for at, parameter in parameters {
+    invariant total == lowest_total(parameters, arguments, at)
+    invariant every done in 0..at { arguments[done].costs.has(parameters[done]) }
+
+    total += try arguments[at].costs.get(parameter)
+  }
+
   total
 }
 
@@ -56,14 +69,44 @@ type Reached<T: Key + Copy + Owned> { source: T, cost: Int }
 
 // Follows chains of conversions from the types in `costs`, by Dijkstra's algorithm.
 fn Rules.add_conversions(self, edit costs: Map<T, Int>, allows_loss: Bool) {
+  claim only_fell(old costs, costs)
+  claim every source, _ in costs { @covers_conversions(costs, source, allows_loss) }
+
   var waiting = Heap<Reached<T>>()
-  for source, cost in costs { waiting.push(Reached { source, cost }, is_cheaper) }
+  for source, cost in costs {
+    invariant every each, known in costs {
+      _rest.has(each) or waiting.items().has(Reached { source: each, cost: known })
+    }
+
+    waiting.push(Reached { source, cost }, is_cheaper)
+  }
 
   while waiting.pop(is_cheaper) is some(reached) {
+    invariant only_fell(old costs, costs)
+    invariant every source, cost in costs {
+      waiting.items().has(Reached { source, cost })
+        or @covers_conversions(costs, source, allows_loss)
+    }
+
     // The type has been reached more cheaply since this entry was added.
     if costs.get(reached.source) != reached.cost { continue }
 
-    for conversion in @conversions_from(reached.source) {
+    ways_out = @conversions_from(reached.source)
+    for at, conversion in ways_out {
+      invariant only_fell(old costs, costs)
+      invariant costs.get(reached.source) == reached.cost
+      invariant every done in 0..at {
+        if ways_out[done].is_allowed(allows_loss) {
+          is_at_most(costs, ways_out[done].to, reached.cost + ways_out[done].cost)
+        }
+      }
+
+      invariant every source, cost in costs {
+        source == reached.source
+          or waiting.items().has(Reached { source, cost })
+          or @covers_conversions(costs, source, allows_loss)
+      }
+
       cost = reached.cost + conversion.cost
       if conversion.is_allowed(allows_loss) and improves(costs, conversion.to, cost) {
         costs[conversion.to] = cost
@@ -81,8 +124,3 @@ fn improves<T: Key + Copy + Owned>(costs: Map<T, Int>, target: T, cost: Int) -> 
 }
 
 fn is_cheaper<T: Key + Copy + Owned>(a: Reached<T>, b: Reached<T>) -> Bool { a.cost < b.cost }
-
-spec fn Priced.mirrors(self, expr: Expr<T>) -> Bool {
-  @arguments.size == expr.arguments().size
-    and every at in 0..@arguments.size { @arguments[at].mirrors(expr.arguments()[at]) }
-}

@@ -31,3 +31,19 @@ pub spec fn Rules.is_typing(self, tree: Typed<T>, expr: Expr<T>, wanted: T) -> B
       and @is_typing(inner, expr, conversion.from)
   }
 }
+
+// The total cost of the tree's conversions.
+pub spec fn Typed.total_cost(self) -> Int {
+  match self {
+    :leaf(_, _) => 0
+    :call(_, arguments) => arguments.sum(argument => argument.total_cost())
+    :convert(conversion, inner) => conversion.cost + inner.total_cost()
+  }
+}
+
+// Whether the tree is a typing, and no other costs less.
+pub spec fn Rules.is_cheapest(self, tree: Typed<T>, expr: Expr<T>, wanted: T) -> Bool {
+  @is_typing(tree, expr, wanted) and every other: Typed<T> {
+    if @is_typing(other, expr, wanted) { tree.total_cost() <= other.total_cost() }
+  }
+}

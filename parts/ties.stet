@@ -28,7 +28,7 @@ type Rival<T: Key + Copy + Owned> { tree: Typed<T>, path_up: List<Size> }
 // differs at the first tie in reading order.
 fn Rules.find_rival(self, expr: Expr<T>, priced: Priced<T>, tree: Typed<T>) -> Rival<T>?
     fails TooDeep {
-  proved require priced.mirrors(expr) and @is_typing(tree, expr, tree.result_type())
+  proved require @is_priced(priced, expr), @is_typing(tree, expr, tree.result_type())
 
   for step in @cheapest_steps(expr, priced, tree.result_type()) {
     if not tree.has_at_top(step) {

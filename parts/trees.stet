@@ -58,6 +58,8 @@ pub fn Typed.result_type(self) -> T {
 
 // The total cost of the tree's conversions.
 pub fn Typed.cost(self) -> Int {
+  claim result == @total_cost()
+
   match self {
     :leaf(_, _) => 0
     :call(_, arguments) => arguments.sum(argument => argument.cost())

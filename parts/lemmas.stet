@@ -1,0 +1,154 @@
+// What the two passes rely on, and the lemmas that connect it to the package's claims.
+
+part of coerce
+
+// The costs at every node are at most those of every single step that leads to them.
+spec fn Rules.is_priced(self, priced: Priced<T>, expr: Expr<T>) -> Bool {
+  priced.arguments.size == expr.arguments().size
+    and (every at in 0..priced.arguments.size {
+      @is_priced(priced.arguments[at], expr.arguments()[at])
+    })
+    and @covers_node(priced.costs, expr, priced.arguments)
+    and every source, _ in priced.costs {
+      @covers_conversions(priced.costs, source, expr.allows_loss)
+    }
+}
+
+spec fn Rules.covers_node(self, costs: Map<T, Int>, expr: Expr<T>, arguments: [Priced<T>]) -> Bool {
+  match expr.node {
+    :leaf(_, own_type) => is_at_most(costs, own_type, 0)
+    :call(operator, _) => every each in @signatures_of(operator) {
+      covers_call(costs, each, arguments)
+    }
+  }
+}
+
+spec fn covers_call<T: Key + Copy + Owned>(
+  costs: Map<T, Int>,
+  signature: Signature<T>,
+  arguments: [Priced<T>],
+) -> Bool {
+  if fits(signature.parameters, arguments) {
+    is_at_most(
+      costs,
+      signature.returns,
+      lowest_total(signature.parameters, arguments, arguments.size),
+    )
+  } else {
+    true
+  }
+}
+
+spec fn Rules.covers_conversions(self, costs: Map<T, Int>, source: T, allows_loss: Bool) -> Bool {
+  known = costs.get(source) else return true
+  every each in @conversions_from(source) {
+    if each.is_allowed(allows_loss) { is_at_most(costs, each.to, known + each.cost) }
+  }
+}
+
+spec fn is_at_most<T: Key + Copy + Owned>(costs: Map<T, Int>, target: T, limit: Int) -> Bool {
+  costs.get(target) is some(cost) and cost <= limit
+}
+
+spec fn only_fell<T: Key + Copy + Owned>(before: Map<T, Int>, after: Map<T, Int>) -> Bool {
+  every target, cost in before { is_at_most(after, target, cost) }
+}
+
+spec fn fits<T: Key + Copy + Owned>(parameters: [T], arguments: [Priced<T>]) -> Bool {
+  parameters.size == arguments.size
+    and every at in 0..arguments.size { arguments[at].costs.has(parameters[at]) }
+}
+
+// The cost of giving the first `count` arguments their parameters' types.
+spec fn lowest_total<T: Key + Copy + Owned>(
+  parameters: [T],
+  arguments: [Priced<T>],
+  count: Int,
+) -> Int {
+  if not (0 < count <= parameters.size and count <= arguments.size) { return 0 }
+  lowest_total(parameters, arguments, count - 1)
+    + (arguments[count - 1].costs.get(parameters[count - 1]) else 0)
+}
+
+spec fn Step.result_type(self) -> T {
+  match self {
+    :leaf(_, own_type) => own_type
+    :call(signature) => signature.returns
+    :convert(conversion) => conversion.to
+  }
+}
+
+// Whether the step can be taken at this node, and gives the target type at its recorded cost.
+spec fn Rules.is_cheapest_step(
+  self,
+  step: Step<T>,
+  expr: Expr<T>,
+  priced: Priced<T>,
+  target: T,
+) -> Bool {
+  lowest = priced.costs.get(target) else return false
+  match step {
+    :leaf(label, own_type) =>
+      own_type == target and lowest == 0 and expr.node == :leaf(label, own_type)
+    :call(signature) => @has_signature(signature)
+      and signature.returns == target
+      and expr.node is :call(operator, _)
+      and signature.operator == operator
+      and fits(signature.parameters, priced.arguments)
+      and lowest == lowest_total(signature.parameters, priced.arguments, priced.arguments.size)
+    :convert(conversion) => @has_conversion(conversion)
+      and conversion.to == target
+      and conversion.is_allowed(expr.allows_loss)
+      and priced.costs.get(conversion.from) is some(before)
+      and lowest == before + conversion.cost
+  }
+}
+
+// No typing costs less than the pass up the tree recorded for its type.
+proof fn costs_are_lower_bounds<T: Key + Copy + Owned>(
+  rules: Rules<T>,
+  priced: Priced<T>,
+  tree: Typed<T>,
+  expr: Expr<T>,
+  target: T,
+) {
+  require rules.is_priced(priced, expr), rules.is_typing(tree, expr, target)
+  claim is_at_most(priced.costs, target, tree.total_cost())
+
+  if tree is :call(signature, arguments) {
+    prove every at in 0..arguments.size {
+      is_at_most(priced.arguments[at].costs, signature.parameters[at], arguments[at].total_cost())
+    } by {
+      costs_are_lower_bounds(
+        rules,
+        priced.arguments[at],
+        arguments[at],
+        expr.arguments()[at],
+        signature.parameters[at],
+      )
+    }
+
+    totals_compare(signature.parameters, priced.arguments, arguments, arguments.size)
+    prove arguments[..arguments.size] == arguments
+  }
+
+  if tree is :convert(conversion, inner) {
+    costs_are_lower_bounds(rules, priced, inner, expr, conversion.from)
+  }
+}
+
+proof fn totals_compare<T: Key + Copy + Owned>(
+  parameters: [T],
+  priced: [Priced<T>],
+  trees: [Typed<T>],
+  count: Int,
+) {
+  require 0 <= count <= trees.size, parameters.size == trees.size, priced.size == trees.size
+  require every at in 0..trees.size {
+    is_at_most(priced[at].costs, parameters[at], trees[at].total_cost())
+  }
+
+  claim lowest_total(parameters, priced, count) <= trees[..count].sum(tree => tree.total_cost())
+
+  if count > 0 { totals_compare(parameters, priced, trees, count - 1) }
+}
