@@ -21,7 +21,20 @@ pub type Outcome<T: Key + Copy + Owned> =
 
 // Gives the expression the wanted type, at the lowest total cost of conversions.
 pub fn Rules.resolve(self, expr: Expr<T>, wanted: T) -> Outcome<T> fails TooDeep {
-  claim if succeeds and result is :typed(tree) { @is_cheapest(tree, expr, wanted) }
+  claim if succeeds and result is :typed(tree) {
+    @is_cheapest(tree, expr, wanted) and every other: Typed<T> {
+      if @is_typing(other, expr, wanted) and other != tree {
+        other.total_cost() > tree.total_cost()
+      }
+    }
+  }
+
+  claim if succeeds and result is :ambiguous(tie) {
+    tie.first != tie.second
+      and @is_cheapest(tie.first, expr, wanted)
+      and @is_cheapest(tie.second, expr, wanted)
+  }
+
   claim if succeeds and result is :untypable(_) {
     every tree: Typed<T> { not @is_typing(tree, expr, wanted) }
   }

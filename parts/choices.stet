@@ -5,9 +5,19 @@ part of coerce
 // The top node of a typed tree, without what's below it.
 type Step<T: Key + Copy + Owned> = leaf(Text, T) | call(Signature<T>) | convert(Conversion<T>)
 
+fn Typed.top(self) -> Step<T> {
+  match self {
+    :leaf(label, own_type) => :leaf(label, own_type)
+    :call(signature, _) => :call(signature)
+    :convert(conversion, _) => :convert(conversion)
+  }
+}
+
 // Every step that can be at the top of a cheapest way to give a node the target type.
 fn Rules.cheapest_steps(self, expr: Expr<T>, priced: Priced<T>, target: T) -> List<Step<T>> {
-  claim every step in result { @is_cheapest_step(step, expr, priced, target) }
+  claim every step: Step<T> {
+    result.has(step) == @is_cheapest_step(step, expr, priced, target)
+  }
 
   var steps = List<Step<T>>()
   lowest = priced.costs.get(target) else return steps
@@ -16,7 +26,14 @@ fn Rules.cheapest_steps(self, expr: Expr<T>, priced: Priced<T>, target: T) -> Li
     :leaf(label, own_type) => if own_type == target and lowest == 0 {
       steps.push(:leaf(label, own_type))
     }
-    :call(operator, _) => for signature in @signatures_of(operator) {
+    :call(operator, _) => for at, signature in @signatures_of(operator) {
+      invariant every step: Step<T> {
+        steps.has(step)
+          == (step is :call(each)
+            and @signatures_of(operator)[..at].has(each)
+            and @is_cheapest_step(step, expr, priced, target))
+      }
+
       if signature.returns == target
           and arguments_cost(signature.parameters, priced.arguments) == lowest {
         steps.push(:call(signature))
@@ -24,7 +41,14 @@ fn Rules.cheapest_steps(self, expr: Expr<T>, priced: Priced<T>, target: T) -> Li
     }
   }
 
-  for conversion in @conversions_to(target) {
+  for at, conversion in @conversions_to(target) {
+    invariant every step: Step<T> {
+      steps.has(step)
+        == (@is_cheapest_step(step, expr, priced, target)
+          and (step is not :convert(_)
+            or step is :convert(each) and @conversions_to(target)[..at].has(each)))
+    }
+
     if conversion.is_allowed(expr.allows_loss)
         and priced.costs.get(conversion.from) == lowest - conversion.cost {
       steps.push(:convert(conversion))
@@ -47,9 +71,8 @@ fn Rules.build(self, expr: Expr<T>, priced: Priced<T>, take step: Step<T>) -> Ty
   max_depth max_levels
   spec target = (old step).result_type()
   proved require @is_priced(priced, expr), @is_cheapest_step(step, expr, priced, target)
-  claim if succeeds { @is_typing(result, expr, target) }
   claim if succeeds {
-    priced.costs.get(target) is some(lowest) and result.total_cost() == lowest
+    @attains(result, expr, priced, target) and result.top() == old step
   }
 
   match take step {

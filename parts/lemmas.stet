@@ -104,6 +104,19 @@ spec fn Rules.is_cheapest_step(
   }
 }
 
+// Whether the tree is a typing that costs just what was recorded for its type.
+spec fn Rules.attains(self, tree: Typed<T>, expr: Expr<T>, priced: Priced<T>, target: T) -> Bool {
+  @is_typing(tree, expr, target)
+    and priced.costs.get(target) is some(lowest)
+    and tree.total_cost() == lowest
+}
+
+spec fn Rules.is_alone(self, tree: Typed<T>, expr: Expr<T>, priced: Priced<T>, target: T) -> Bool {
+  every other: Typed<T> {
+    if @attains(other, expr, priced, target) { other == tree }
+  }
+}
+
 // No typing costs less than the pass up the tree recorded for its type.
 proof fn costs_are_lower_bounds<T: Key + Copy + Owned>(
   rules: Rules<T>,
@@ -149,6 +162,99 @@ proof fn totals_compare<T: Key + Copy + Owned>(
   }
 
   claim lowest_total(parameters, priced, count) <= trees[..count].sum(tree => tree.total_cost())
+  claim if lowest_total(parameters, priced, count)
+      == trees[..count].sum(tree => tree.total_cost()) {
+    every at in 0..count {
+      priced[at].costs.get(parameters[at]) is some(lowest) and lowest == trees[at].total_cost()
+    }
+  }
 
   if count > 0 { totals_compare(parameters, priced, trees, count - 1) }
+}
+
+// A cheapest typing is a cheapest step on top of cheapest typings.
+proof fn parts_attain<T: Key + Copy + Owned>(
+  rules: Rules<T>,
+  priced: Priced<T>,
+  tree: Typed<T>,
+  expr: Expr<T>,
+  target: T,
+) {
+  require rules.is_priced(priced, expr), rules.attains(tree, expr, priced, target)
+  claim rules.is_cheapest_step(tree.top(), expr, priced, target)
+  claim if tree is :convert(conversion, inner) {
+    rules.attains(inner, expr, priced, conversion.from)
+  }
+
+  claim if tree is :call(signature, arguments) {
+    every at in 0..arguments.size {
+      rules.attains(
+        arguments[at],
+        expr.arguments()[at],
+        priced.arguments[at],
+        signature.parameters[at],
+      )
+    }
+  }
+
+  if tree is :call(signature, arguments) {
+    prove every at in 0..arguments.size {
+      is_at_most(priced.arguments[at].costs, signature.parameters[at], arguments[at].total_cost())
+    } by {
+      costs_are_lower_bounds(
+        rules,
+        priced.arguments[at],
+        arguments[at],
+        expr.arguments()[at],
+        signature.parameters[at],
+      )
+    }
+
+    totals_compare(signature.parameters, priced.arguments, arguments, arguments.size)
+    prove arguments[..arguments.size] == arguments
+  }
+
+  if tree is :convert(conversion, inner) {
+    costs_are_lower_bounds(rules, priced, inner, expr, conversion.from)
+  }
+}
+
+// If a tree's top is the only cheapest step, and its parts have no rivals, then it has none.
+proof fn same_parts<T: Key + Copy + Owned>(
+  rules: Rules<T>,
+  priced: Priced<T>,
+  tree: Typed<T>,
+  other: Typed<T>,
+  expr: Expr<T>,
+  target: T,
+) {
+  require rules.is_priced(priced, expr), rules.attains(tree, expr, priced, target)
+  require rules.attains(other, expr, priced, target)
+  require every step: Step<T> {
+    if rules.is_cheapest_step(step, expr, priced, target) { step == tree.top() }
+  }
+
+  require if tree is :convert(conversion, inner) {
+    rules.is_alone(inner, expr, priced, conversion.from)
+  }
+
+  require if tree is :call(signature, arguments) {
+    every at in 0..arguments.size {
+      rules.is_alone(
+        arguments[at],
+        expr.arguments()[at],
+        priced.arguments[at],
+        signature.parameters[at],
+      )
+    }
+  }
+
+  claim other == tree
+
+  parts_attain(rules, priced, other, expr, target)
+  prove other.top() == tree.top()
+  if tree is :call(_, arguments) and other is :call(_, others) {
+    prove every at in 0..arguments.size { others[at] == arguments[at] }
+    prove others == arguments
+  }
 }

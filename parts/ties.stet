@@ -28,41 +28,59 @@ type Rival<T: Key + Copy + Owned> { tree: Typed<T>, path_up: List<Size> }
 // differs at the first tie in reading order.
 fn Rules.find_rival(self, expr: Expr<T>, priced: Priced<T>, tree: Typed<T>) -> Rival<T>?
     fails TooDeep {
-  proved require @is_priced(priced, expr), @is_typing(tree, expr, tree.result_type())
+  spec target = tree.result_type()
+  proved require @is_priced(priced, expr), @attains(tree, expr, priced, target)
+  claim if succeeds and result is some(rival) {
+    @attains(rival.tree, expr, priced, target) and rival.tree != tree
+  }
 
-  for step in @cheapest_steps(expr, priced, tree.result_type()) {
-    if not tree.has_at_top(step) {
-      return Rival { tree: @build(expr, priced, step), path_up: [] }
-    }
+  claim if succeeds and result is none { @is_alone(tree, expr, priced, target) }
+
+  proof parts_attain(self, priced, tree, expr, target)
+  taken = tree.top()
+  steps = @cheapest_steps(expr, priced, tree.result_type())
+  if steps.first_where(step => step != taken) is some(other) {
+    return Rival { tree: @build(expr, priced, other), path_up: [] }
+  }
+
+  prove every step: Step<T> {
+    if @is_cheapest_step(step, expr, priced, target) { step == tree.top() }
   }
 
   match tree {
-    :leaf(_, _) => none
+    :leaf(_, _) => {}
     :call(signature, arguments) => {
       for at, argument in arguments {
+        invariant every done in 0..at {
+          @is_alone(
+            arguments[done],
+            expr.arguments()[done],
+            priced.arguments[done],
+            signature.parameters[done],
+          )
+        }
+
         var rival = @find_rival(expr.arguments()[at], priced.arguments[at], argument) else continue
 
         // Copying the replaced argument too, at every level, would take quadratic time.
         var changed = copy arguments[..at]
         changed.push(take rival.tree)
         changed.extend(arguments[at + 1..])
+        prove changed == arguments.with_item_at(at, changed[at])
         rival.path_up.push(at)
         return Rival { tree: :call(signature, changed), path_up: take rival.path_up }
       }
-
-      none
     }
-    :convert(conversion, inner) => {
-      rival = try @find_rival(expr, priced, inner)
-      Rival { tree: :convert(conversion, rival.tree), path_up: rival.path_up }
+    :convert(conversion, inner) => if @find_rival(expr, priced, inner) is some(rival) {
+      return Rival { tree: :convert(conversion, rival.tree), path_up: rival.path_up }
     }
   }
-}
 
-fn Typed.has_at_top(self, step: Step<T>) -> Bool {
-  match step {
-    :leaf(_, _) => self is :leaf(_, _)
-    :call(signature) => self is :call(own, _) and own == signature
-    :convert(conversion) => self is :convert(own, _) and own == conversion
+  prove every other: Typed<T> {
+    if @attains(other, expr, priced, target) { other == tree }
+  } by {
+    same_parts(self, priced, tree, other, expr, target)
   }
+
+  none
 }
