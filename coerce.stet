@@ -55,4 +55,27 @@ pub fn Rules.resolve(self, expr: Expr<T>, wanted: T) -> Outcome<T> fails TooDeep
 }
 
 // Returns every type that the expression can be given, with the lowest cost of giving it that type.
-pub fn Rules.costs(self, expr: Expr<T>) -> Map<T, Int> fails TooDeep { @price(expr).costs }
+pub fn Rules.costs(self, expr: Expr<T>) -> Map<T, Int> fails TooDeep {
+  claim if succeeds {
+    every each, cost in result { @has_typing_at_cost(expr, each, cost) }
+  }
+
+  claim if succeeds {
+    every tree: Typed<T> {
+      if @is_typing(tree, expr, tree.result_type()) {
+        result.get(tree.result_type()) is some(cost) and cost <= tree.total_cost()
+      }
+    }
+  }
+
+  priced = @price(expr)
+  prove every tree: Typed<T> {
+    if @is_typing(tree, expr, tree.result_type()) {
+      is_at_most(priced.costs, tree.result_type(), tree.total_cost())
+    }
+  } by {
+    costs_are_lower_bounds(self, priced, tree, expr, tree.result_type())
+  }
+
+  priced.costs
+}

@@ -12,3 +12,7 @@ pub fn resolve_text(
 ) -> Outcome<Text> fails FreeLoop<Text> | TooDeep {
   Rules.new(signatures, conversions).resolve(expr, wanted)
 }
+
+pub fn costs_of_text(rules: Rules<Text>, expr: Expr<Text>) -> Map<Text, Int> fails TooDeep {
+  rules.costs(expr)
+}

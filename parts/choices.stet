@@ -59,9 +59,13 @@ fn Rules.cheapest_steps(self, expr: Expr<T>, priced: Priced<T>, target: T) -> Li
 }
 
 fn Rules.cheapest_step(self, expr: Expr<T>, priced: Priced<T>, target: T) -> Step<T> {
+  proved require @is_priced(priced, expr), priced.costs.has(target)
   claim @is_cheapest_step(result, expr, priced, target)
 
   var steps = @cheapest_steps(expr, priced, target)
+
+  // No claim needs this step, but it shows that the panic below can't happen.
+  prove not steps.is_empty() by { some_step_is_cheapest(self, priced, expr, target) }
   steps.pop() else panic("a type that has a cost was reached by some step")
 }
 

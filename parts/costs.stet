@@ -11,7 +11,10 @@ fn Rules.price(self, expr: Expr<T>) -> Priced<T> fails TooDeep {
 
   var costs = Map<T, Int>(), arguments = List<Priced<T>>()
   match expr.node {
-    :leaf(_, own_type) => costs[own_type] = 0
+    :leaf(_, own_type) => {
+      proof leaf_is_real(self, expr)
+      costs[own_type] = 0
+    }
     :call(operator, written) => {
       for at, argument in written {
         invariant arguments.size == at
@@ -20,11 +23,23 @@ fn Rules.price(self, expr: Expr<T>) -> Priced<T> fails TooDeep {
         arguments.push(@price(argument))
       }
 
+      prove every each in @signatures_of(operator) {
+        if fits(each.parameters, arguments) {
+          @has_typing_at_cost(
+            expr,
+            each.returns,
+            lowest_total(each.parameters, arguments, arguments.size),
+          )
+        }
+      } by {
+        call_is_real(self, expr, each, arguments, [])
+      }
+
       costs = call_costs(@signatures_of(operator), arguments)
     }
   }
 
-  @add_conversions(edit costs, expr.allows_loss)
+  @add_conversions(edit costs, expr)
   Priced { costs, arguments }
 }
 
@@ -34,10 +49,12 @@ fn call_costs<T: Key + Copy + Owned>(
   arguments: [Priced<T>],
 ) -> Map<T, Int> {
   claim every each in signatures { covers_call(result, each, arguments) }
+  claim come_from_calls(result, signatures, arguments)
 
   var costs = Map<T, Int>()
   for at, signature in signatures {
     invariant every done in 0..at { covers_call(costs, signatures[done], arguments) }
+    invariant come_from_calls(costs, signatures, arguments)
 
     cost = arguments_cost(signature.parameters, arguments) else continue
     if improves(costs, signature.returns, cost) { costs[signature.returns] = cost }
@@ -68,9 +85,10 @@ fn arguments_cost<T: Key + Copy + Owned>(parameters: [T], arguments: [Priced<T>]
 type Reached<T: Key + Copy + Owned> { source: T, cost: Int }
 
 // Follows chains of conversions from the types in `costs`, by Dijkstra's algorithm.
-fn Rules.add_conversions(self, edit costs: Map<T, Int>, allows_loss: Bool) {
-  claim only_fell(old costs, costs)
-  claim every source, _ in costs { @covers_conversions(costs, source, allows_loss) }
+fn Rules.add_conversions(self, edit costs: Map<T, Int>, expr: Expr<T>) {
+  proved require @are_real(costs, expr)
+  claim only_fell(old costs, costs) and @are_real(costs, expr)
+  claim every source, _ in costs { @covers_conversions(costs, source, expr.allows_loss) }
 
   var waiting = Heap<Reached<T>>()
   for source, cost in costs {
@@ -82,10 +100,10 @@ fn Rules.add_conversions(self, edit costs: Map<T, Int>, allows_loss: Bool) {
   }
 
   while waiting.pop(is_cheaper) is some(reached) {
-    invariant only_fell(old costs, costs)
+    invariant only_fell(old costs, costs) and @are_real(costs, expr)
     invariant every source, cost in costs {
       waiting.items().has(Reached { source, cost })
-        or @covers_conversions(costs, source, allows_loss)
+        or @covers_conversions(costs, source, expr.allows_loss)
     }
 
     // The type has been reached more cheaply since this entry was added.
@@ -93,10 +111,10 @@ fn Rules.add_conversions(self, edit costs: Map<T, Int>, allows_loss: Bool) {
 
     ways_out = @conversions_from(reached.source)
     for at, conversion in ways_out {
-      invariant only_fell(old costs, costs)
+      invariant only_fell(old costs, costs) and @are_real(costs, expr)
       invariant costs.get(reached.source) == reached.cost
       invariant every done in 0..at {
-        if ways_out[done].is_allowed(allows_loss) {
+        if ways_out[done].is_allowed(expr.allows_loss) {
           is_at_most(costs, ways_out[done].to, reached.cost + ways_out[done].cost)
         }
       }
@@ -104,11 +122,12 @@ fn Rules.add_conversions(self, edit costs: Map<T, Int>, allows_loss: Bool) {
       invariant every source, cost in costs {
         source == reached.source
           or waiting.items().has(Reached { source, cost })
-          or @covers_conversions(costs, source, allows_loss)
+          or @covers_conversions(costs, source, expr.allows_loss)
       }
 
       cost = reached.cost + conversion.cost
-      if conversion.is_allowed(allows_loss) and improves(costs, conversion.to, cost) {
+      if conversion.is_allowed(expr.allows_loss) and improves(costs, conversion.to, cost) {
+        proof conversion_is_real(self, expr, conversion, reached.cost)
         costs[conversion.to] = cost
         waiting.push(Reached { source: conversion.to, cost }, is_cheaper)
       }

@@ -2,16 +2,21 @@
 
 part of coerce
 
-// The costs at every node are at most those of every single step that leads to them.
+// At every node, each cost is that of some typing, and no single step could lower it.
 spec fn Rules.is_priced(self, priced: Priced<T>, expr: Expr<T>) -> Bool {
   priced.arguments.size == expr.arguments().size
     and (every at in 0..priced.arguments.size {
       @is_priced(priced.arguments[at], expr.arguments()[at])
     })
+    and @are_real(priced.costs, expr)
     and @covers_node(priced.costs, expr, priced.arguments)
     and every source, _ in priced.costs {
       @covers_conversions(priced.costs, source, expr.allows_loss)
     }
+}
+
+spec fn Rules.are_real(self, costs: Map<T, Int>, expr: Expr<T>) -> Bool {
+  every target, cost in costs { @has_typing_at_cost(expr, target, cost) }
 }
 
 spec fn Rules.covers_node(self, costs: Map<T, Int>, expr: Expr<T>, arguments: [Priced<T>]) -> Bool {
@@ -36,6 +41,20 @@ spec fn covers_call<T: Key + Copy + Owned>(
     )
   } else {
     true
+  }
+}
+
+spec fn come_from_calls<T: Key + Copy + Owned>(
+  costs: Map<T, Int>,
+  signatures: [Signature<T>],
+  arguments: [Priced<T>],
+) -> Bool {
+  every target, cost in costs {
+    any each in signatures {
+      each.returns == target
+        and fits(each.parameters, arguments)
+        and cost == lowest_total(each.parameters, arguments, arguments.size)
+    }
   }
 }
 
@@ -257,4 +276,108 @@ proof fn same_parts<T: Key + Copy + Owned>(
     prove every at in 0..arguments.size { others[at] == arguments[at] }
     prove others == arguments
   }
+}
+
+proof fn leaf_is_real<T: Key + Copy + Owned>(rules: Rules<T>, expr: Expr<T>) {
+  claim if expr.node is :leaf(_, own_type) { rules.has_typing_at_cost(expr, own_type, 0) }
+
+  if expr.node is :leaf(label, own_type) { witness(rules, :leaf(label, own_type), expr, own_type) }
+}
+
+proof fn witness<T: Key + Copy + Owned>(rules: Rules<T>, tree: Typed<T>, expr: Expr<T>, target: T) {
+  require rules.is_typing(tree, expr, target)
+  claim rules.has_typing_at_cost(expr, target, tree.total_cost())
+
+  unfold rules.has_typing_at_cost(expr, target, tree.total_cost())
+}
+
+proof fn conversion_is_real<T: Key + Copy + Owned>(
+  rules: Rules<T>,
+  expr: Expr<T>,
+  conversion: Conversion<T>,
+  before: Int,
+) {
+  require rules.has_conversion(conversion), conversion.is_allowed(expr.allows_loss)
+  require rules.has_typing_at_cost(expr, conversion.from, before)
+  claim rules.has_typing_at_cost(expr, conversion.to, before + conversion.cost)
+
+  prove every inner: Typed<T> {
+    if rules.is_typing(inner, expr, conversion.from) and inner.total_cost() == before {
+      rules.has_typing_at_cost(expr, conversion.to, before + conversion.cost)
+    }
+  } by {
+    witness(rules, :convert(conversion, inner), expr, conversion.to)
+  }
+
+  unfold rules.has_typing_at_cost(expr, conversion.from, before)
+}
+
+// Extends cheapest typings of a call's first few arguments to one of the whole call.
+proof fn call_is_real<T: Key + Copy + Owned>(
+  rules: Rules<T>,
+  expr: Expr<T>,
+  signature: Signature<T>,
+  priced: [Priced<T>],
+  done: List<Typed<T>>,
+) {
+  require rules.has_signature(signature), fits(signature.parameters, priced)
+  require expr.node is :call(operator, written)
+    and operator == signature.operator
+    and written.size == priced.size
+  require every at in 0..priced.size { rules.are_real(priced[at].costs, expr.arguments()[at]) }
+  require done.size <= priced.size
+  require every at in 0..done.size {
+    rules.is_typing(done[at], expr.arguments()[at], signature.parameters[at])
+  }
+
+  require done.sum(tree => tree.total_cost())
+    == lowest_total(signature.parameters, priced, done.size)
+  decreases priced.size - done.size
+  claim rules.has_typing_at_cost(
+    expr,
+    signature.returns,
+    lowest_total(signature.parameters, priced, priced.size),
+  )
+
+  if done.size == priced.size {
+    witness(rules, :call(signature, done), expr, signature.returns)
+    return
+  }
+
+  argument = expr.arguments()[done.size]
+  parameter = signature.parameters[done.size]
+  lowest = priced[done.size].costs[parameter]
+  prove every next: Typed<T> {
+    if rules.is_typing(next, argument, parameter) and next.total_cost() == lowest {
+      rules.has_typing_at_cost(
+        expr,
+        signature.returns,
+        lowest_total(signature.parameters, priced, priced.size),
+      )
+    }
+  } by {
+    call_is_real(rules, expr, signature, priced, done + [next])
+  }
+
+  unfold rules.has_typing_at_cost(argument, parameter, lowest)
+}
+
+proof fn some_step_is_cheapest<T: Key + Copy + Owned>(
+  rules: Rules<T>,
+  priced: Priced<T>,
+  expr: Expr<T>,
+  target: T,
+) {
+  require rules.is_priced(priced, expr), priced.costs.has(target)
+  claim any step: Step<T> { rules.is_cheapest_step(step, expr, priced, target) }
+
+  prove every tree: Typed<T> {
+    if rules.attains(tree, expr, priced, target) {
+      rules.is_cheapest_step(tree.top(), expr, priced, target)
+    }
+  } by {
+    parts_attain(rules, priced, tree, expr, target)
+  }
+
+  unfold rules.has_typing_at_cost(expr, target, priced.costs[target])
 }

@@ -47,3 +47,8 @@ pub spec fn Rules.is_cheapest(self, tree: Typed<T>, expr: Expr<T>, wanted: T) ->
     if @is_typing(other, expr, wanted) { tree.total_cost() <= other.total_cost() }
   }
 }
+
+pub spec fn Rules.has_typing_at_cost(self, expr: Expr<T>, wanted: T, cost: Int) -> Bool {
+  opaque
+  any tree: Typed<T> { @is_typing(tree, expr, wanted) and tree.total_cost() == cost }
+}
