@@ -35,8 +35,8 @@ pub fn Rules.resolve(self, expr: Expr<T>, wanted: T) -> Outcome<T> fails TooDeep
       and @is_cheapest(tie.second, expr, wanted)
   }
 
-  claim if succeeds and result is :untypable(_) {
-    every tree: Typed<T> { not @is_typing(tree, expr, wanted) }
+  claim if succeeds and result is :untypable(found) {
+    @blames_smallest(found, expr) and every tree: Typed<T> { not @is_typing(tree, expr, wanted) }
   }
 
   priced = @price(expr)

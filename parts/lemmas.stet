@@ -381,3 +381,38 @@ proof fn some_step_is_cheapest<T: Key + Copy + Owned>(
 
   unfold rules.has_typing_at_cost(expr, target, priced.costs[target])
 }
+
+spec fn Rules.is_culprit(self, found: Culprit<T>, expr: Expr<T>) -> Bool {
+  expr.has_subtree(found.expr)
+    and not @is_typable(found.expr)
+    and found.size == found.expr.node_count()
+}
+
+spec fn Rules.none_smaller(self, smallest: Culprit<T>?, expr: Expr<T>) -> Bool {
+  every each: Expr<T> {
+    if expr.has_subtree(each) and not @is_typable(each) {
+      smallest is some(found) and found.size <= each.node_count()
+    }
+  }
+}
+
+proof fn typable_if_priced<T: Key + Copy + Owned>(
+  rules: Rules<T>,
+  priced: Priced<T>,
+  expr: Expr<T>,
+) {
+  require rules.is_priced(priced, expr)
+  claim rules.is_typable(expr) == not priced.costs.is_empty()
+
+  prove every tree: Typed<T> {
+    if rules.is_typing(tree, expr, tree.result_type()) { priced.costs.has(tree.result_type()) }
+  } by {
+    costs_are_lower_bounds(rules, priced, tree, expr, tree.result_type())
+  }
+
+  if priced.costs.keys().first() is some(target) {
+    unfold rules.has_typing_at_cost(expr, target, priced.costs[target])
+  }
+
+  unfold rules.is_typable(expr)
+}

@@ -52,3 +52,38 @@ pub spec fn Rules.has_typing_at_cost(self, expr: Expr<T>, wanted: T, cost: Int) 
   opaque
   any tree: Typed<T> { @is_typing(tree, expr, wanted) and tree.total_cost() == cost }
 }
+
+// Whether the expression has a typing of any type at all.
+pub spec fn Rules.is_typable(self, expr: Expr<T>) -> Bool {
+  opaque
+  any tree: Typed<T> { @is_typing(tree, expr, tree.result_type()) }
+}
+
+// Whether the refusal shows the smallest subtree that has no typing, or the whole expression if
+// every subtree has one.
+pub spec fn Rules.blames_smallest(self, found: Untypable<T>, expr: Expr<T>) -> Bool {
+  if found.reason is :not_wanted_type(_, _) {
+    found.subtree == expr and every each: Expr<T> {
+      if expr.has_subtree(each) { @is_typable(each) }
+    }
+  } else {
+    expr.has_subtree(found.subtree) and not @is_typable(found.subtree) and every each: Expr<T> {
+      if expr.has_subtree(each) and each.node_count() < found.subtree.node_count() {
+        @is_typable(each)
+      }
+    }
+  }
+}
+
+pub spec fn Expr.has_subtree(self, subtree: Expr<T>) -> Bool {
+  identical(self, subtree)
+    or @node is :call(_, arguments)
+      and any at in 0..arguments.size { arguments[at].has_subtree(subtree) }
+}
+
+pub spec fn Expr.node_count(self) -> Int {
+  match @node {
+    :leaf(_, _) => 1
+    :call(_, arguments) => 1 + arguments.sum(argument => argument.node_count())
+  }
+}

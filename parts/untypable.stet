@@ -33,17 +33,18 @@ fn listed<T: Shown>(types: [T], separator: Str) -> Text {
 
 // Explains why the expression can't be given the wanted type.
 fn Rules.explain(self, expr: Expr<T>, priced: Priced<T>, wanted: T) -> Untypable<T> {
-  culprit = priced.survey().smallest else return Untypable {
+  proved require @is_priced(priced, expr)
+  claim @blames_smallest(result, expr)
+
+  culprit = @survey(expr, priced).smallest else return Untypable {
     path: [],
     subtree: expr,
     reason: :not_wanted_type(wanted, priced.types()),
   }
 
-  path = culprit.path_up.reversed()
-  subtree = expr.at(path)
-  :call(operator, _) = subtree.node else panic("a leaf always has its own type")
-  reason = @why_no_signature_fits(operator, priced.at(path).arguments)
-  Untypable { path, subtree, reason }
+  :call(operator, _) = culprit.expr.node else panic("a leaf always has its own type")
+  reason = @why_no_signature_fits(operator, culprit.priced.arguments)
+  Untypable { path: culprit.path_up.reversed(), subtree: culprit.expr, reason }
 }
 
 fn Rules.why_no_signature_fits(self, operator: Str, arguments: [Priced<T>]) -> Reason<T> {
@@ -58,16 +59,30 @@ fn Rules.why_no_signature_fits(self, operator: Str, arguments: [Priced<T>]) -> R
 }
 
 // A tree's number of nodes, and its smallest subtree that has no type at all.
-type Survey { size: Int, smallest: Culprit? }
+type Survey<T: Key + Copy + Owned> { size: Int, smallest: Culprit<T>? }
 
 // The path is built on the way up, so it begins at the subtree.
-type Culprit { size: Int, path_up: List<Size> }
+type Culprit<T: Key + Copy + Owned> {
+  expr: read Expr<T>,
+  priced: read Priced<T>,
+  size: Int,
+  path_up: List<Size>,
+}
 
 // If several subtrees are equally small, this finds the leftmost.
-fn Priced.survey(self) -> Survey {
-  var size = 1, smallest: Culprit? = none
-  for at, argument in @arguments {
-    var below = argument.survey()
+fn Rules.survey(self, expr: Expr<T>, priced: Priced<T>) -> Survey<T> {
+  proved require @is_priced(priced, expr)
+  claim result.size == expr.node_count() and result.size > 0
+  claim if result.smallest is some(found) { @is_culprit(found, expr) and found.size <= result.size }
+  claim @none_smaller(result.smallest, expr)
+
+  var size = 1, smallest: Culprit<T>? = none
+  for at, argument in expr.arguments() {
+    invariant size == 1 + expr.arguments()[..at].sum(done => done.node_count()) and size > 0
+    invariant if smallest is some(found) { @is_culprit(found, expr) and found.size <= size }
+    invariant every done in 0..at { @none_smaller(smallest, expr.arguments()[done]) }
+
+    var below = @survey(argument, priced.arguments[at])
     size += below.size
     var culprit = below.smallest.take() else continue
     if smallest is some(best) and best.size <= culprit.size { continue }
@@ -75,13 +90,12 @@ fn Priced.survey(self) -> Survey {
     smallest = culprit
   }
 
-  if smallest is none and @costs.is_empty() { smallest = Culprit { size, path_up: [] } }
-  Survey { size, smallest }
-}
+  proof typable_if_priced(self, priced, expr)
+  if smallest is none and priced.costs.is_empty() {
+    smallest = Culprit { expr, priced, size, path_up: [] }
+  }
 
-fn Priced.at(self, path: [Size]) -> read Priced<T> {
-  [position, ..] = path else return self
-  @arguments[position].at(path[1..])
+  Survey { size, smallest }
 }
 
 fn Priced.types(self) -> List<T> {
