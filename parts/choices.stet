@@ -87,9 +87,6 @@ fn Rules.build(self, expr: Expr<T>, priced: Priced<T>, take step: Step<T>) -> Ty
         invariant arguments.size == at
         invariant arguments.sum(done => done.total_cost())
           == lowest_total(signature.parameters, priced.arguments, at)
-        invariant every done in 0..at {
-          @is_typing(arguments[done], expr.arguments()[done], signature.parameters[done])
-        }
 
         below = @cheapest_step(argument, priced.arguments[at], signature.parameters[at])
         arguments.push(@build(argument, priced.arguments[at], below))

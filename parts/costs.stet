@@ -18,7 +18,6 @@ fn Rules.price(self, expr: Expr<T>) -> Priced<T> fails TooDeep {
     :call(operator, written) => {
       for at, argument in written {
         invariant arguments.size == at
-        invariant every done in 0..at { @is_priced(arguments[done], written[done]) }
 
         arguments.push(@price(argument))
       }
@@ -52,10 +51,7 @@ fn call_costs<T: Key + Copy + Owned>(
   claim come_from_calls(result, signatures, arguments)
 
   var costs = Map<T, Int>()
-  for at, signature in signatures {
-    invariant every done in 0..at { covers_call(costs, signatures[done], arguments) }
-    invariant come_from_calls(costs, signatures, arguments)
-
+  for signature in signatures {
     cost = arguments_cost(signature.parameters, arguments) else continue
     if improves(costs, signature.returns, cost) { costs[signature.returns] = cost }
   }
@@ -71,12 +67,7 @@ fn arguments_cost<T: Key + Copy + Owned>(parameters: [T], arguments: [Priced<T>]
   if parameters.size != arguments.size { return none }
 
   var total = 0
-  for at, parameter in parameters {
-    invariant total == lowest_total(parameters, arguments, at)
-    invariant every done in 0..at { arguments[done].costs.has(parameters[done]) }
-
-    total += try arguments[at].costs.get(parameter)
-  }
+  for at, parameter in parameters { total += try arguments[at].costs.get(parameter) }
 
   total
 }

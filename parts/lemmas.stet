@@ -160,6 +160,7 @@ proof fn costs_are_lower_bounds<T: Key + Copy + Owned>(
       )
     }
 
+    // Each argument costs at least what was recorded for it, so their total does too.
     totals_compare(signature.parameters, priced.arguments, arguments, arguments.size)
     prove arguments[..arguments.size] == arguments
   }
@@ -271,11 +272,6 @@ proof fn same_parts<T: Key + Copy + Owned>(
   claim other == tree
 
   parts_attain(rules, priced, other, expr, target)
-  prove other.top() == tree.top()
-  if tree is :call(_, arguments) and other is :call(_, others) {
-    prove every at in 0..arguments.size { others[at] == arguments[at] }
-    prove others == arguments
-  }
 }
 
 proof fn leaf_is_real<T: Key + Copy + Owned>(rules: Rules<T>, expr: Expr<T>) {
@@ -287,8 +283,6 @@ proof fn leaf_is_real<T: Key + Copy + Owned>(rules: Rules<T>, expr: Expr<T>) {
 proof fn witness<T: Key + Copy + Owned>(rules: Rules<T>, tree: Typed<T>, expr: Expr<T>, target: T) {
   require rules.is_typing(tree, expr, target)
   claim rules.has_typing_at_cost(expr, target, tree.total_cost())
-
-  unfold rules.has_typing_at_cost(expr, target, tree.total_cost())
 }
 
 proof fn conversion_is_real<T: Key + Copy + Owned>(
@@ -378,8 +372,6 @@ proof fn some_step_is_cheapest<T: Key + Copy + Owned>(
   } by {
     parts_attain(rules, priced, tree, expr, target)
   }
-
-  unfold rules.has_typing_at_cost(expr, target, priced.costs[target])
 }
 
 spec fn Rules.is_culprit(self, found: Culprit<T>, expr: Expr<T>) -> Bool {
@@ -409,10 +401,4 @@ proof fn typable_if_priced<T: Key + Copy + Owned>(
   } by {
     costs_are_lower_bounds(rules, priced, tree, expr, tree.result_type())
   }
-
-  if priced.costs.keys().first() is some(target) {
-    unfold rules.has_typing_at_cost(expr, target, priced.costs[target])
-  }
-
-  unfold rules.is_typable(expr)
 }

@@ -43,10 +43,6 @@ fn Rules.find_rival(self, expr: Expr<T>, priced: Priced<T>, tree: Typed<T>) -> R
     return Rival { tree: @build(expr, priced, other), path_up: [] }
   }
 
-  prove every step: Step<T> {
-    if @is_cheapest_step(step, expr, priced, target) { step == tree.top() }
-  }
-
   match tree {
     :leaf(_, _) => {}
     :call(signature, arguments) => {

@@ -78,8 +78,6 @@ fn Rules.survey(self, expr: Expr<T>, priced: Priced<T>) -> Survey<T> {
 
   var size = 1, smallest: Culprit<T>? = none
   for at, argument in expr.arguments() {
-    invariant size == 1 + expr.arguments()[..at].sum(done => done.node_count()) and size > 0
-    invariant if smallest is some(found) { @is_culprit(found, expr) and found.size <= size }
     invariant every done in 0..at { @none_smaller(smallest, expr.arguments()[done]) }
 
     var below = @survey(argument, priced.arguments[at])
