@@ -12,3 +12,10 @@
 4. A lossy conversion appears only where I allowed it.
 5. A tie is never settled behind my back. If two typings are the cheapest, I'm shown both, and I'm never told of a tie that isn't one.
 6. An expression is refused only if it really can't be typed, and then I'm shown the smallest subtree that can't.
+
+## Other rules that a user would notice
+- A signature or a conversion that's declared twice counts once, and doesn't tie with itself.
+- Two conversions may join the same types, such as a cheap lossy one and a costly exact one. At equal cost they tie, wherever both are allowed.
+- Only the total cost decides. Fewer conversions, or exact ones, don't break a tie, so a free conversion can tie with no conversion.
+- Of several ties, the first in reading order is reported, with a call coming before its arguments.
+- Of several untypable subtrees that are equally small, the leftmost is blamed.

@@ -102,3 +102,13 @@ test "tasks can share one set of rules, and the deepest tree fits on a task's st
   answers = tasks.map([max_levels, 2], levels => resolved(nested(levels), :whole, rules))
   expect answers[0] is not none and answers[1] == "+(n: whole, n: whole): whole"
 }
+
+test "a literal that could be several types takes the one that's needed" {
+  rules = Rules<Kind>.new(
+    [signature("0", [], :whole), signature("0", [], :decimal)],
+    [Conversion { from: :whole, to: :decimal, cost: 1 }],
+  )
+
+  expect resolved(call("0", []), :whole, rules) == "0(): whole"
+  expect resolved(call("0", []), :decimal, rules) == "0(): decimal"
+}
