@@ -40,12 +40,7 @@ pub fn Rules.resolve(self, expr: Expr<T>, wanted: T) -> Outcome<T> fails TooDeep
   }
 
   priced = @price(expr)
-  prove every other: Typed<T> {
-    if @is_typing(other, expr, wanted) { is_at_most(priced.costs, wanted, other.total_cost()) }
-  } by {
-    costs_are_lower_bounds(self, priced, other, expr, wanted)
-  }
-
+  proof no_typing_is_cheaper(self, priced, expr)
   if not priced.costs.has(wanted) { return :untypable(@explain(expr, priced, wanted)) }
 
   tree = @build(expr, priced, @cheapest_step(expr, priced, wanted))
@@ -61,21 +56,16 @@ pub fn Rules.costs(self, expr: Expr<T>) -> Map<T, Int> fails TooDeep {
   }
 
   claim if succeeds {
-    every tree: Typed<T> {
-      if @is_typing(tree, expr, tree.result_type()) {
-        result.get(tree.result_type()) is some(cost) and cost <= tree.total_cost()
+    every wanted: T {
+      every tree: Typed<T> {
+        if @is_typing(tree, expr, wanted) {
+          result.get(wanted) is some(cost) and cost <= tree.total_cost()
+        }
       }
     }
   }
 
   priced = @price(expr)
-  prove every tree: Typed<T> {
-    if @is_typing(tree, expr, tree.result_type()) {
-      is_at_most(priced.costs, tree.result_type(), tree.total_cost())
-    }
-  } by {
-    costs_are_lower_bounds(self, priced, tree, expr, tree.result_type())
-  }
-
+  proof no_typing_is_cheaper(self, priced, expr)
   priced.costs
 }

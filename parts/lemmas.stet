@@ -170,6 +170,22 @@ proof fn costs_are_lower_bounds<T: Key + Copy + Owned>(
   }
 }
 
+// The same, for all typings at once.
+proof fn no_typing_is_cheaper<T: Key + Copy + Owned>(
+  rules: Rules<T>,
+  priced: Priced<T>,
+  expr: Expr<T>,
+) {
+  require rules.is_priced(priced, expr)
+  claim every target: T {
+    every tree: Typed<T> {
+      if rules.is_typing(tree, expr, target) { is_at_most(priced.costs, target, tree.total_cost()) }
+    }
+  } by {
+    costs_are_lower_bounds(rules, priced, tree, expr, target)
+  }
+}
+
 proof fn totals_compare<T: Key + Copy + Owned>(
   parameters: [T],
   priced: [Priced<T>],
@@ -274,6 +290,7 @@ proof fn same_parts<T: Key + Copy + Owned>(
   parts_attain(rules, priced, other, expr, target)
 }
 
+// The next four lemmas show that each cost that's recorded is that of some typing.
 proof fn leaf_is_real<T: Key + Copy + Owned>(rules: Rules<T>, expr: Expr<T>) {
   claim if expr.node is :leaf(_, own_type) { rules.has_typing_at_cost(expr, own_type, 0) }
 
@@ -396,9 +413,5 @@ proof fn typable_if_priced<T: Key + Copy + Owned>(
   require rules.is_priced(priced, expr)
   claim rules.is_typable(expr) == not priced.costs.is_empty()
 
-  prove every tree: Typed<T> {
-    if rules.is_typing(tree, expr, tree.result_type()) { priced.costs.has(tree.result_type()) }
-  } by {
-    costs_are_lower_bounds(rules, priced, tree, expr, tree.result_type())
-  }
+  no_typing_is_cheaper(rules, priced, expr)
 }

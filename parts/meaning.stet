@@ -56,7 +56,9 @@ pub spec fn Rules.has_typing_at_cost(self, expr: Expr<T>, wanted: T, cost: Int) 
 // Whether the expression has a typing of any type at all.
 pub spec fn Rules.is_typable(self, expr: Expr<T>) -> Bool {
   opaque
-  any tree: Typed<T> { @is_typing(tree, expr, tree.result_type()) }
+  any wanted: T {
+    any tree: Typed<T> { @is_typing(tree, expr, wanted) }
+  }
 }
 
 // Whether the refusal shows the smallest subtree that has no typing, or the whole expression if
