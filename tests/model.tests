@@ -1,7 +1,7 @@
 // Compares the package with a model that lists every typing of an expression, on random languages.
 // The model uses the package's data types, but calls none of its functions.
 
-import coerce { Conversion, Expr, Outcome, Rules, Signature, Typed }
+import coerce { Conversion, Expr, Outcome, Reason, Rules, Signature, Typed }
 import random
 
 type Language { signatures: List<Signature<Int>>, conversions: List<Conversion<Int>> }
@@ -60,6 +60,47 @@ fn Language.call_typings(self, operator: Str, arguments: [List<Typing>]) -> List
   all
 }
 
+// The lowest cost of each type that the expression can be given.
+fn Language.lowest_costs(self, expr: Expr<Int>) -> Map<Int, Int> {
+  var lowest = Map<Int, Int>()
+  for typing in @typings(expr).sorted_by(typing => typing.cost) {
+    _ = lowest.get_or_insert(typing.returns, typing.cost)
+  }
+
+  lowest
+}
+
+// Whether the list has each type that the expression can be given, once, with the cheapest first.
+fn Language.lists_types(self, types: [Int], expr: Expr<Int>) -> Bool {
+  lowest = @lowest_costs(expr)
+  types.sorted() == lowest.keys().sorted() and types.map(each => lowest[each]).is_sorted()
+}
+
+// Checks the reason that a subtree was blamed for, and says what kind it was.
+fn Language.check_reason(self, reason: Reason<Int>, blamed: Expr<Int>, wanted: Int) -> Str {
+  if not @typings(blamed).is_empty() {
+    expect reason is :not_wanted_type(missing, types)
+      and missing == wanted
+      and @lists_types(types, blamed)
+    return "not the wanted type"
+  }
+
+  :call(operator, arguments) = blamed.node else panic("the model gave a leaf no typing")
+  counts = @signatures.filter(each => each.operator == operator).map(each => each.parameters.size)
+  if counts.is_empty() {
+    expect reason == :unknown_operator
+    "unknown operator"
+  } else if not counts.has(arguments.size) {
+    expect reason == :wrong_argument_count
+    "wrong argument count"
+  } else {
+    :no_signature_fits(choices) = reason else panic("only the types are wrong, but got {reason}")
+    expect choices.size == arguments.size
+    for at, types in choices { expect @lists_types(types, arguments[at]) }
+    "no signature fits"
+  }
+}
+
 fn Language.has_free_loop(self) -> Bool {
   free =
     @conversions.filter(conversion => conversion.cost == 0 and conversion.from != conversion.to)
@@ -102,14 +143,16 @@ fn differ_at(a: Typed<Int>, b: Typed<Int>, path: [Size]) -> Bool {
 
 const type_count = 4
 
-// Each operator's name is its number of arguments.
+// One operator is for no arguments or one, the next for two or three, and so on.
+fn operator_for(argument_count: Int) -> Text { "op{argument_count / 2}" }
+
 fn random_language(edit rng: random.Rng) -> Language {
   var language = Language { signatures: [], conversions: [] }
   for _ in 0..10 + rng.below(16) {
     arity = rng.below(4)
     parameters = List.filled_by(arity, _ => rng.below(type_count))
     language.signatures.push_unique(Signature {
-      operator: "{arity}",
+      operator: operator_for(arity),
       parameters,
       returns: rng.below(type_count),
     })
@@ -141,12 +184,12 @@ fn random_expr(edit rng: random.Rng, size: Int) -> Expr<Int> {
     left -= share
   }
 
-  name = if rng.below(20) == 0 { rng.below(5) } else { arguments.size }
-  Expr { node: :call("{name}", arguments), allows_loss }
+  operator = operator_for(if rng.below(20) == 0 { rng.below(5) } else { arguments.size })
+  Expr { node: :call(operator, arguments), allows_loss }
 }
 
 // Checks one random case, and says what kind it was.
-fn check_case(seed: u16) -> Str {
+fn check_case(seed: u16) -> Text {
   var rng = random.new(u64(seed))
   language = random_language(edit rng)
   size = 1 + rng.below(6)
@@ -160,12 +203,10 @@ fn check_case(seed: u16) -> Str {
 
   expect not language.has_free_loop()
 
-  all = language.typings(expr).sorted_by(typing => typing.cost)
-  var lowest = Map<Int, Int>()
-  for typing in all { _ = lowest.get_or_insert(typing.returns, typing.cost) }
+  lowest = language.lowest_costs(expr)
   expect rules.costs(expr) == lowest
 
-  cheapest = all
+  cheapest = language.typings(expr)
     .filter(typing => typing.returns == wanted and typing.cost == lowest[wanted])
     .map(typing => typing.tree)
 
@@ -186,7 +227,8 @@ fn check_case(seed: u16) -> Str {
       expect cheapest.is_empty()
       expect Subtree { path: found.path, expr: found.subtree } == smallest
       expect (found.reason is :not_wanted_type(_, _)) == hopeless.is_empty()
-      if found.path.is_empty() { "untypable root" } else { "untypable inside" }
+      why = language.check_reason(found.reason, found.subtree, wanted)
+      "{why}, {if found.path.is_empty() { "at the root" } else { "inside" }}"
     }
   }
 }
@@ -195,6 +237,6 @@ test "it agrees with a list of every typing" (seed: u16) { _ = check_case(seed) 
 
 test "it agrees on a fixed run of cases, which has every kind of outcome" {
   var kinds = Map<Text, Int>()
-  for seed in 0..4000 { kinds.increment(check_case(u16(seed))) }
-  expect kinds.size == 7 and kinds.all((_, count) => count >= 50)
+  for seed in 0..8000 { kinds.increment(check_case(u16(seed))) }
+  expect kinds.size == 12 and kinds.all((_, count) => count >= 50)
 }
