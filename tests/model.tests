@@ -141,6 +141,24 @@ fn differ_at(a: Typed<Int>, b: Typed<Int>, path: [Size]) -> Bool {
   }
 }
 
+// The first node in reading order at which the typings have different signatures or conversions.
+fn first_difference(a: Typed<Int>, b: Typed<Int>) -> List<Size>? {
+  if a == b { return none }
+
+  match (a, b) {
+    (:convert(one, below_a), :convert(other, below_b)) if one == other =>
+      first_difference(below_a, below_b)
+    (:call(one, below_a), :call(other, below_b)) if one == other => {
+      for at, argument in below_a {
+        if first_difference(argument, below_b[at]) is some(path) { return [at] + path }
+      }
+
+      none
+    }
+    else => List<Size>()
+  }
+}
+
 const type_count = 4
 
 // One operator is for no arguments or one, the next for two or three, and so on.
@@ -188,6 +206,10 @@ fn random_expr(edit rng: random.Rng, size: Int) -> Expr<Int> {
   Expr { node: :call(operator, arguments), allows_loss }
 }
 
+fn place(path: [Size]) -> Str {
+  if path.is_empty() { "at the root" } else { "inside" }
+}
+
 // Checks one random case, and says what kind it was.
 fn check_case(seed: u16) -> Text {
   var rng = random.new(u64(seed))
@@ -219,7 +241,11 @@ fn check_case(seed: u16) -> Text {
       expect cheapest.has(found.first) and cheapest.has(found.second)
       expect differ_at(found.first, found.second, found.path)
       expect subtrees(expr).has(Subtree { path: found.path, expr: found.subtree })
-      if found.path.is_empty() { "tie at the root" } else { "tie inside" }
+
+      // Paths sort in reading order, since a call's path is a prefix of its arguments' paths.
+      ties = Set.of(cheapest.filter_map(other => first_difference(cheapest[0], other))).keys()
+      expect ties.min() == found.path
+      "{if ties.size == 1 { "one tie" } else { "first of several ties" }}, {place(found.path)}"
     }
     :untypable(found) => {
       hopeless = subtrees(expr).filter(each => language.typings(each.expr).is_empty())
@@ -227,8 +253,7 @@ fn check_case(seed: u16) -> Text {
       expect cheapest.is_empty()
       expect Subtree { path: found.path, expr: found.subtree } == smallest
       expect (found.reason is :not_wanted_type(_, _)) == hopeless.is_empty()
-      why = language.check_reason(found.reason, found.subtree, wanted)
-      "{why}, {if found.path.is_empty() { "at the root" } else { "inside" }}"
+      "{language.check_reason(found.reason, found.subtree, wanted)}, {place(found.path)}"
     }
   }
 }
@@ -237,6 +262,6 @@ test "it agrees with a list of every typing" (seed: u16) { _ = check_case(seed) 
 
 test "it agrees on a fixed run of cases, which has every kind of outcome" {
   var kinds = Map<Text, Int>()
-  for seed in 0..8000 { kinds.increment(check_case(u16(seed))) }
-  expect kinds.size == 12 and kinds.all((_, count) => count >= 50)
+  for seed in 0..10_000 { kinds.increment(check_case(u16(seed))) }
+  expect kinds.size == 14 and kinds.all((_, count) => count >= 50)
 }

@@ -39,6 +39,18 @@ test "of several ties, the first in reading order is reported" {
   expect ambiguity(call("&", [tied, tied]), :text).path == [0]
 }
 
+test "a tie at a call comes before one in its arguments" {
+  tied = call("abs", [whole("n")])
+  expect ambiguity(call("abs", [call("+", [tied, decimal("x")])]), :decimal).path == [0, 0]
+  expect ambiguity(call("abs", [call("abs", [tied])]), :decimal).path == []
+}
+
+test "a deep tie on the left comes before a shallow one on the right" {
+  tied = call("abs", [whole("n")])
+  deep = call("+", [decimal("x"), call("+", [decimal("y"), tied])])
+  expect ambiguity(call("+", [deep, tied]), :decimal).path == [0, 1, 1]
+}
+
 test "two equally cheap chains of conversions are ambiguous" {
   rules = Rules<Kind>.new(
     [],
