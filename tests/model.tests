@@ -114,6 +114,13 @@ fn Language.has_free_loop(self) -> Bool {
   not ends.is_empty()
 }
 
+// Whether each type converts to the next for free, and the last to the first.
+fn Language.is_free_loop(self, types: [Int]) -> Bool {
+  steps = List.filled_by(types.size, at => (types[at], types[(at + 1) % types.size]))
+  free = @conversions.filter(each => each.cost == 0).map(each => (each.from, each.to))
+  types.size >= 2 and Set.of(types).size == types.size and steps.all(step => free.has(step))
+}
+
 type Subtree { path: List<Size>, expr: Expr<Int> }
 
 // Lists them in reading order.
@@ -218,8 +225,8 @@ fn check_case(seed: u16) -> Text {
   expr = random_expr(edit rng, size)
   wanted = rng.below(type_count)
 
-  rules = Rules.new(language.signatures, language.conversions) catch _ {
-    expect language.has_free_loop()
+  rules = Rules.new(language.signatures, language.conversions) catch refusal {
+    expect language.has_free_loop() and language.is_free_loop(refusal.types)
     return "free loop"
   }
 
@@ -264,4 +271,25 @@ test "it agrees on a fixed run of cases, which has every kind of outcome" {
   var kinds = Map<Text, Int>()
   for seed in 0..10_000 { kinds.increment(check_case(u16(seed))) }
   expect kinds.size == 14 and kinds.all((_, count) => count >= 50)
+}
+
+test "each way to join four types for free is refused just if it loops, and a real loop is named" {
+  for chosen in 0..1 << (type_count * type_count) {
+    var language = Language { signatures: [], conversions: [] }
+    for bit in 0..type_count * type_count {
+      if (chosen >> bit) % 2 == 0 { continue }
+      language.conversions.push(Conversion {
+        from: bit / type_count,
+        to: bit % type_count,
+        cost: 0,
+      })
+    }
+
+    _ = Rules<Int>.new([], language.conversions) catch refusal {
+      expect language.is_free_loop(refusal.types)
+      continue
+    }
+
+    expect not language.has_free_loop()
+  }
 }

@@ -9,6 +9,11 @@ test "a loop of free conversions is refused, and only its own types are named" {
     == "the conversions between text, varchar form a loop that costs nothing, so give one of them a cost"
 }
 
+test "a loop's types are named in the order that its conversions go" {
+  conversions = [free("a", "b"), free("c", "a"), free("b", "c")]
+  expect Rules<Text>.new([], conversions) fails FreeLoop { types: ["a", "b", "c"] }
+}
+
 test "a lossy conversion can close a free loop too" {
   back = Conversion { ..free("b", "a"), is_lossy: true }
   expect Rules<Text>.new([], [free("a", "b"), back]) fails FreeLoop { .. }
