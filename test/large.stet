@@ -1,7 +1,11 @@
 // Runs large and deep inputs through a built program. Each takes about a second at most, and would
-// take minutes if some pass were quadratic.
+// take minutes if some pass were quadratic, so one that takes longer than `time_limit` is stopped.
 
 import coerce { Conversion, Expr, Outcome, Rules, Signature, call, leaf, max_levels }
+import tasks
+
+// This is CPU time, so a busy machine doesn't use it up.
+const time_limit = 20s
 
 // The types are 0, 1, 2 and so on. Each converts to the next, and lossily to the one before.
 fn ladder(type_count: Size) -> Rules<Int> {
@@ -15,6 +19,40 @@ fn ladder(type_count: Size) -> Rules<Int> {
   }
 
   Rules.new(signatures, conversions) catch e { panic("{e}") }
+}
+
+// Type 0 leads to type 2 directly, or by a detour through type 1, and so on up to 2 * stages. That
+// makes 2^stages routes to the last type. Each detour costs 2, and saves more than all the later
+// ones together, so a search that doesn't follow the cheapest type first may try every route.
+fn detours(stages: Size) -> Rules<Int> {
+  var conversions = List<Conversion<Int>>()
+  for stage in 0..stages {
+    from = 2 * stage
+    conversions.push(Conversion { from, to: from + 1, cost: 1 })
+    conversions.push(Conversion { from, to: from + 2, cost: u32(2 + (1 << (stages - stage))) })
+    conversions.push(Conversion { from: from + 1, to: from + 2, cost: 1 })
+  }
+
+  with_addition(conversions)
+}
+
+// Each type converts to every later one, for their distance to the given power. With 2, single
+// steps are the cheapest route, and every other is found before them. With 1, all routes tie.
+fn leaps(type_count: Size, power: Size) -> Rules<Int> {
+  var conversions = List<Conversion<Int>>()
+  for from in 0..type_count {
+    for to in from + 1..type_count {
+      conversions.push(Conversion { from, to, cost: u32((to - from).pow(power)) })
+    }
+  }
+
+  with_addition(conversions)
+}
+
+// Only type 0 can be added, so a sum is converted at its root.
+fn with_addition(conversions: [Conversion<Int>]) -> Rules<Int> {
+  addition = Signature<Int> { operator: "+", parameters: [0, 0], returns: 0 }
+  Rules.new([addition], conversions) catch e { panic("{e}") }
 }
 
 // A balanced sum of 2^height leaves of type 0.
@@ -43,7 +81,12 @@ data WrongAnswer { name: Text, answer: Text }
 
 fn check(name: Str, rules: Rules<Int>, expr: Expr<Int>, wanted: Int, expected: Str) {
   start = Clock.monotonic()
-  answer = summary(rules.resolve(expr, wanted)) catch _ { "too deep" }
+  answer = tasks.isolated(limits: tasks.Limits { cpu: :total(time_limit) }, () => {
+    summary(rules.resolve(expr, wanted)) catch _ { "too deep" }
+  }) catch tasks.StopReport(report) {
+    "{report}"
+  }
+
   Console.print("{name}: {answer} ({Clock.monotonic() - start})")
   if not answer.starts_with(expected) { fail WrongAnswer { name, answer } }
 }
@@ -52,6 +95,9 @@ fn main() {
   rules = ladder(4)
   check("a million nodes", rules, balanced(19), 3, "cost 3,")
   check("4,000 types", ladder(4000), balanced(7), 3999, "cost 3999,")
+  check("a billion routes", detours(30), balanced(10), 60, "cost 60,")
+  check("a shortcut between any two types", leaps(500, 2), balanced(3), 499, "cost 499,")
+  check("every route tied", leaps(500, 1), balanced(3), 499, "tie at depth 0,")
   check("the deepest tree", rules, buried(leaf("x", 0), max_levels - 1, 0), 0, "cost 0,")
   check("one level more", rules, buried(leaf("x", 0), max_levels, 0), 0, "too deep")
 
