@@ -43,8 +43,8 @@ pub fn Rules.resolve(self, expr: Expr<T>, wanted: T) -> Outcome<T> fails TooDeep
   proof no_typing_is_cheaper(self, priced, expr)
   if not priced.costs.has(wanted) { return :untypable(@explain(expr, priced, wanted)) }
 
-  tree = @build(expr, priced, @cheapest_step(expr, priced, wanted))
-  rival = @find_rival(expr, priced, tree) else return :typed(tree)
+  tree = @build(expr, priced, @cheapest_step(expr, priced, wanted), max_levels)
+  rival = @find_rival(expr, priced, tree, max_levels) else return :typed(tree)
   path = rival.path_up.reversed()
   :ambiguous(Ambiguity { path, subtree: expr.at(path), first: tree, second: rival.tree })
 }

@@ -69,15 +69,17 @@ fn Rules.cheapest_step(self, expr: Expr<T>, priced: Priced<T>, target: T) -> Ste
   steps.pop() else panic("a type that has a cost was reached by some step")
 }
 
-// Builds a cheapest typed tree that has the step at its top.
-fn Rules.build(self, expr: Expr<T>, priced: Priced<T>, take step: Step<T>) -> Typed<T>
+// Builds a cheapest typed tree that has the step at its top. It may be for a place inside a larger
+// tree, so the caller says how many levels are left for it.
+fn Rules.build(self, expr: Expr<T>, priced: Priced<T>, take step: Step<T>, levels: Int) -> Typed<T>
     fails TooDeep {
-  max_depth max_levels
   spec target = (old step).result_type()
   proved require @is_priced(priced, expr), @is_cheapest_step(step, expr, priced, target)
   claim if succeeds {
     @attains(result, expr, priced, target) and result.top() == old step
   }
+
+  if levels <= 0 { fail TooDeep {} }
 
   match take step {
     :leaf(label, own_type) => :leaf(label, own_type)
@@ -89,13 +91,13 @@ fn Rules.build(self, expr: Expr<T>, priced: Priced<T>, take step: Step<T>) -> Ty
           == lowest_total(signature.parameters, priced.arguments, at)
 
         below = @cheapest_step(argument, priced.arguments[at], signature.parameters[at])
-        arguments.push(@build(argument, priced.arguments[at], below))
+        arguments.push(@build(argument, priced.arguments[at], below, levels - 1))
       }
 
       :call(signature, arguments)
     }
     :convert(conversion) => {
-      inner = @build(expr, priced, @cheapest_step(expr, priced, conversion.from))
+      inner = @build(expr, priced, @cheapest_step(expr, priced, conversion.from), levels - 1)
       :convert(conversion, inner)
     }
   }

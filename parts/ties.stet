@@ -25,9 +25,14 @@ Ambiguity<T: Key + Copy + Owned + Shown> is Shown {
 type Rival<T: Key + Copy + Owned> { tree: Typed<T>, path_up: List<Size> }
 
 // Returns another typing with the type and the cost of `tree`, which has to be a cheapest one. It
-// differs at the first tie in reading order.
-fn Rules.find_rival(self, expr: Expr<T>, priced: Priced<T>, tree: Typed<T>) -> Rival<T>?
-    fails TooDeep {
+// differs at the first tie in reading order, and may have up to `levels` levels.
+fn Rules.find_rival(
+  self,
+  expr: Expr<T>,
+  priced: Priced<T>,
+  tree: Typed<T>,
+  levels: Int,
+) -> Rival<T>? fails TooDeep {
   spec target = tree.result_type()
   proved require @is_priced(priced, expr), @attains(tree, expr, priced, target)
   claim if succeeds and result is some(rival) {
@@ -40,7 +45,7 @@ fn Rules.find_rival(self, expr: Expr<T>, priced: Priced<T>, tree: Typed<T>) -> R
   taken = tree.top()
   steps = @cheapest_steps(expr, priced, tree.result_type())
   if steps.first_where(step => step != taken) is some(other) {
-    return Rival { tree: @build(expr, priced, other), path_up: [] }
+    return Rival { tree: @build(expr, priced, other, levels), path_up: [] }
   }
 
   match tree {
@@ -56,7 +61,8 @@ fn Rules.find_rival(self, expr: Expr<T>, priced: Priced<T>, tree: Typed<T>) -> R
           )
         }
 
-        var rival = @find_rival(expr.arguments()[at], priced.arguments[at], argument) else continue
+        var rival = @find_rival(expr.arguments()[at], priced.arguments[at], argument, levels - 1)
+          else continue
 
         // Copying the replaced argument too, at every level, would take quadratic time.
         var changed = copy arguments[..at]
@@ -67,7 +73,7 @@ fn Rules.find_rival(self, expr: Expr<T>, priced: Priced<T>, tree: Typed<T>) -> R
         return Rival { tree: :call(signature, changed), path_up: take rival.path_up }
       }
     }
-    :convert(conversion, inner) => if @find_rival(expr, priced, inner) is some(rival) {
+    :convert(conversion, inner) => if @find_rival(expr, priced, inner, levels - 1) is some(rival) {
       return Rival { tree: :convert(conversion, rival.tree), path_up: rival.path_up }
     }
   }

@@ -1,5 +1,4 @@
-import coerce { Conversion, Expr, Rules, Signature, call, leaf, max_levels }
-import tasks
+import coerce { Conversion, Expr, Rules, Signature, call, leaf }
 import ./formulas { Kind, date, decimal, formula_rules, signature, text, whole }
 
 // The typed tree as text, or none if there's no single cheapest one.
@@ -82,25 +81,6 @@ test "a total can be larger than any one cost" {
 
   expect rules.resolve(call("pair", [leaf("x", "a"), leaf("y", "a")]), "b") is :typed(tree)
     and tree.cost() == 8_589_934_590
-}
-
-fn nested(levels: Int) -> Expr<Kind> {
-  var expr = whole("n")
-  for _ in 1..levels { expr = call("+", [expr, whole("n")]) }
-  expr
-}
-
-test "a tree can have max_levels levels, counting its conversions" {
-  expect resolved(nested(max_levels), :whole) is not none
-  expect resolved(nested(max_levels - 1), :decimal) is not none
-  expect resolved(nested(max_levels), :decimal) fails TooDeep {}
-  expect resolved(nested(max_levels + 1), :whole) fails TooDeep {}
-}
-
-test "tasks can share one set of rules, and the deepest tree fits on a task's stack" {
-  rules = formula_rules()
-  answers = tasks.map([max_levels, 2], levels => resolved(nested(levels), :whole, rules))
-  expect answers[0] is not none and answers[1] == "+(n: whole, n: whole): whole"
 }
 
 test "a literal that could be several types takes the one that's needed" {

@@ -1,0 +1,98 @@
+// Tries each outcome on both sides of the depth limit.
+
+import coerce { Conversion, Expr, Outcome, Rules, Signature, call, leaf, max_levels }
+import tasks
+import ./formulas { Kind, decimal, formula_rules, whole }
+
+// Puts the expression under this many additions.
+fn buried(take expr: Expr<Kind>, additions: Int, addend: Expr<Kind>) -> Expr<Kind> {
+  var sum = expr
+  for _ in 0..additions { sum = call("+", [sum, addend]) }
+  sum
+}
+
+fn nested(levels: Int) -> Expr<Kind> { buried(whole("n"), levels - 1, whole("n")) }
+
+test "a tree can have max_levels levels, counting its conversions" {
+  rules = formula_rules()
+  expect rules.resolve(nested(max_levels), :whole) is :typed(_)
+  expect rules.resolve(nested(max_levels - 1), :decimal) is :typed(_)
+  expect rules.resolve(nested(max_levels), :decimal) fails TooDeep {}
+  expect rules.resolve(nested(max_levels + 1), :whole) fails TooDeep {}
+}
+
+test "costs takes max_levels levels, and doesn't count the conversions that it only prices" {
+  expect formula_rules().costs(nested(max_levels))
+    == Map.of_pairs([(Kind.whole, 0), (:decimal, 1), (:text, 6)])
+  expect formula_rules().costs(nested(max_levels + 1)) fails TooDeep {}
+}
+
+// The unknown operator is on the last level.
+fn deep_mistake(levels: Int) -> Expr<Kind> { buried(call("pi", []), levels - 1, whole("n")) }
+
+test "a refusal can point to the last level, and one level more is too deep" {
+  expect formula_rules().resolve(deep_mistake(max_levels), :whole) is :untypable(found)
+    and found.path == List.filled(max_levels - 1, 0)
+    and found.reason == :unknown_operator
+  expect formula_rules().resolve(deep_mistake(max_levels + 1), :whole) fails TooDeep {}
+}
+
+test "the deepest expression can be blamed as a whole" {
+  expr = nested(max_levels)
+  expect formula_rules().resolve(expr, :date) is :untypable(found) and found.subtree == expr
+  expect formula_rules().resolve(nested(max_levels + 1), :date) fails TooDeep {}
+}
+
+// Both typings have this many levels, of which the last three are abs, its argument and a
+// conversion.
+fn deep_tie(levels: Int) -> Expr<Kind> {
+  buried(call("abs", [whole("n")]), levels - 3, decimal("x"))
+}
+
+test "a tie's typings can have max_levels levels, counting their conversions" {
+  expect formula_rules().resolve(deep_tie(max_levels), :decimal) is :ambiguous(tie)
+    and tie.path == List.filled(max_levels - 3, 0)
+  expect formula_rules().resolve(deep_tie(max_levels + 1), :decimal) fails TooDeep {}
+}
+
+// Type 0 converts to type `steps` at once, or at the same cost by that many steps.
+fn two_routes(steps: Size, is_direct_first: Bool) -> Rules<Int> {
+  var conversions = List.filled_by(steps, from => Conversion<Int> { from, to: from + 1, cost: 1 })
+  conversions.push(Conversion { from: 0, to: steps, cost: u32(steps) })
+  if is_direct_first { conversions.reverse() }
+  Rules.new([Signature { operator: "f", parameters: [steps], returns: steps }], conversions)
+}
+
+test "a tie is too deep if either typing is, whichever rule was declared first" {
+  steps = each(2, max_levels / 2, max_levels - 1)
+  rules = two_routes(steps, is_direct_first: each(true, false))
+  var expr = leaf("x", 0)
+  for _ in 0..max_levels - steps - 1 { expr = call("f", [expr]) }
+
+  expect rules.resolve(expr, steps) is :ambiguous(_)
+  expect rules.resolve(call("f", [expr]), steps) fails TooDeep {}
+}
+
+fn shown(outcome: Outcome<Kind>) -> Text {
+  match outcome {
+    :typed(tree) => "{tree}"
+    :ambiguous(tie) => "{tie}"
+    :untypable(problem) => "{problem}"
+  }
+}
+
+test "tasks can share one set of rules, and the deepest of each outcome fits on a task's stack" {
+  rules = formula_rules()
+  questions: List<(Expr<Kind>, Kind)> = [
+    (nested(2), :whole),
+    (nested(max_levels), :whole),
+    (deep_tie(max_levels), :decimal),
+    (deep_mistake(max_levels), :whole),
+  ]
+
+  answers = tasks.map(questions, ((expr, wanted)) => shown(rules.resolve(expr, wanted)))
+  expect answers[0] == "+(n: whole, n: whole): whole"
+  expect answers[1].starts_with("+(".repeat(max_levels - 1) + "n: whole")
+  expect answers[2].starts_with("abs(n) is ambiguous, as these both cost 1:\n")
+  expect answers[3] == "can't type pi(): its operator is unknown"
+}
