@@ -8,7 +8,7 @@ pub module
 import graph { Graph }
 
 part parts/trees, parts/rules, parts/costs, parts/choices, parts/ties, parts/untypable
-part parts/meaning, parts/lemmas
+part parts/meaning, parts/lemmas, parts/depth_lemmas
 
 // Trees are walked by recursion, so one with more levels than this fails with TooDeep before it can
 // overflow the stack. A conversion that has to be inserted counts as a level.
@@ -39,7 +39,22 @@ pub fn Rules.resolve(self, expr: Expr<T>, wanted: T) -> Outcome<T> fails TooDeep
     @blames_smallest(found, expr) and every tree: Typed<T> { not @is_typing(tree, expr, wanted) }
   }
 
-  priced = @price(expr)
+  // It only fails if the expression or one of its cheapest typings is too deep.
+  claim if fails and expr.is_within(max_levels) {
+    any tree: Typed<T> {
+      @is_cheapest(tree, expr, wanted) and not tree.is_within(max_levels)
+    }
+  }
+
+  claim if succeeds {
+    expr.is_within(max_levels) and match result {
+      :typed(tree) => tree.is_within(max_levels)
+      :ambiguous(tie) => tie.first.is_within(max_levels) and tie.second.is_within(max_levels)
+      :untypable(_) => true
+    }
+  }
+
+  priced = @price(expr, max_levels)
   proof no_typing_is_cheaper(self, priced, expr)
   if not priced.costs.has(wanted) { return :untypable(@explain(expr, priced, wanted)) }
 
@@ -51,6 +66,7 @@ pub fn Rules.resolve(self, expr: Expr<T>, wanted: T) -> Outcome<T> fails TooDeep
 
 // Returns every type that the expression can be given, with the lowest cost of giving it that type.
 pub fn Rules.costs(self, expr: Expr<T>) -> Map<T, Int> fails TooDeep {
+  claim succeeds == expr.is_within(max_levels)
   claim if succeeds {
     every each, cost in result { @has_typing_at_cost(expr, each, cost) }
   }
@@ -65,7 +81,7 @@ pub fn Rules.costs(self, expr: Expr<T>) -> Map<T, Int> fails TooDeep {
     }
   }
 
-  priced = @price(expr)
+  priced = @price(expr, max_levels)
   proof no_typing_is_cheaper(self, priced, expr)
   priced.costs
 }

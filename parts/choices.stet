@@ -75,10 +75,14 @@ fn Rules.build(self, expr: Expr<T>, priced: Priced<T>, take step: Step<T>, level
     fails TooDeep {
   spec target = (old step).result_type()
   proved require @is_priced(priced, expr), @is_cheapest_step(step, expr, priced, target)
+  decreases levels
   claim if succeeds {
-    @attains(result, expr, priced, target) and result.top() == old step
+    @attains(result, expr, priced, target) and result.top() == old step and result.is_within(levels)
   }
 
+  claim if @all_within(expr, priced, target, levels) { succeeds }
+
+  proof parts_are_within(self, priced, expr, step, levels)
   if levels <= 0 { fail TooDeep {} }
 
   match take step {
@@ -87,10 +91,13 @@ fn Rules.build(self, expr: Expr<T>, priced: Priced<T>, take step: Step<T>, level
       var arguments = List<Typed<T>>()
       for at, argument in expr.arguments() {
         invariant arguments.size == at
+        invariant every done in 0..at { arguments[done].is_within(levels - 1) }
         invariant arguments.sum(done => done.total_cost())
           == lowest_total(signature.parameters, priced.arguments, at)
 
         below = @cheapest_step(argument, priced.arguments[at], signature.parameters[at])
+
+        // allow(deep-input): `levels` starts at max_levels.
         arguments.push(@build(argument, priced.arguments[at], below, levels - 1))
       }
 

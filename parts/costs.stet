@@ -5,9 +5,11 @@ part of coerce
 // Mirrors an expression. A type that the node can't be given is missing from its costs.
 type Priced<T: Key + Copy + Owned> { costs: Map<T, Int>, arguments: List<Priced<T>> }
 
-fn Rules.price(self, expr: Expr<T>) -> Priced<T> fails TooDeep {
-  max_depth max_levels
+fn Rules.price(self, expr: Expr<T>, levels: Int) -> Priced<T> fails TooDeep {
+  claim succeeds == expr.is_within(levels)
   claim if succeeds { @is_priced(result, expr) }
+
+  if levels <= 0 { fail TooDeep {} }
 
   var costs = Map<T, Int>(), arguments = List<Priced<T>>()
   match expr.node {
@@ -18,8 +20,9 @@ fn Rules.price(self, expr: Expr<T>) -> Priced<T> fails TooDeep {
     :call(operator, written) => {
       for at, argument in written {
         invariant arguments.size == at
+        invariant every done in 0..at { written[done].is_within(levels - 1) }
 
-        arguments.push(@price(argument))
+        arguments.push(@price(argument, levels - 1))
       }
 
       prove every each in @signatures_of(operator) {

@@ -89,3 +89,20 @@ pub spec fn Expr.node_count(self) -> Int {
     :call(_, arguments) => 1 + arguments.sum(argument => argument.node_count())
   }
 }
+
+// Whether the expression has at most this many levels.
+pub spec fn Expr.is_within(self, levels: Int) -> Bool {
+  levels > 0 and match @node {
+    :leaf(_, _) => true
+    :call(_, arguments) => every at in 0..arguments.size { arguments[at].is_within(levels - 1) }
+  }
+}
+
+// Whether the tree has at most this many levels, of which each conversion takes one.
+pub spec fn Typed.is_within(self, levels: Int) -> Bool {
+  levels > 0 and match self {
+    :leaf(_, _) => true
+    :call(_, arguments) => every at in 0..arguments.size { arguments[at].is_within(levels - 1) }
+    :convert(_, inner) => inner.is_within(levels - 1)
+  }
+}

@@ -35,13 +35,18 @@ fn Rules.find_rival(
 ) -> Rival<T>? fails TooDeep {
   spec target = tree.result_type()
   proved require @is_priced(priced, expr), @attains(tree, expr, priced, target)
+  proved require tree.is_within(levels)
   claim if succeeds and result is some(rival) {
-    @attains(rival.tree, expr, priced, target) and rival.tree != tree
+    @attains(rival.tree, expr, priced, target)
+      and rival.tree != tree
+      and rival.tree.is_within(levels)
   }
 
   claim if succeeds and result is none { @is_alone(tree, expr, priced, target) }
+  claim if @all_within(expr, priced, target, levels) { succeeds }
 
   proof parts_attain(self, priced, tree, expr, target)
+  proof parts_are_within(self, priced, expr, tree.top(), levels)
   taken = tree.top()
   steps = @cheapest_steps(expr, priced, tree.result_type())
   if steps.first_where(step => step != taken) is some(other) {
