@@ -8,7 +8,7 @@ pub module
 import graph { Graph }
 
 part parts/trees, parts/rules, parts/costs, parts/choices, parts/ties, parts/untypable
-part parts/meaning, parts/lemmas, parts/depth_lemmas
+part parts/meaning, parts/lemmas, parts/depth_lemmas, parts/reason_lemmas
 
 // Trees are walked by recursion, so one with more levels than this fails with TooDeep before it can
 // overflow the stack. A conversion that has to be inserted counts as a level.
@@ -37,6 +37,10 @@ pub fn Rules.resolve(self, expr: Expr<T>, wanted: T) -> Outcome<T> fails TooDeep
 
   claim if succeeds and result is :untypable(found) {
     @blames_smallest(found, expr) and every tree: Typed<T> { not @is_typing(tree, expr, wanted) }
+  }
+
+  claim if succeeds and result is :untypable(found) {
+    @is_reason(found.reason, found.subtree, wanted)
   }
 
   // It only fails if the expression or one of its cheapest typings is too deep.

@@ -393,6 +393,7 @@ proof fn some_step_is_cheapest<T: Key + Copy + Owned>(
 
 spec fn Rules.is_culprit(self, found: Culprit<T>, expr: Expr<T>) -> Bool {
   expr.has_subtree(found.expr)
+    and @is_priced(found.priced, found.expr)
     and not @is_typable(found.expr)
     and found.size == found.expr.node_count()
 }

@@ -77,6 +77,53 @@ pub spec fn Rules.blames_smallest(self, found: Untypable<T>, expr: Expr<T>) -> B
   }
 }
 
+// Whether the reason is a true account of why the subtree was blamed.
+pub spec fn Rules.is_reason(self, reason: Reason<T>, blamed: Expr<T>, wanted: T) -> Bool {
+  match reason {
+    :unknown_operator => blamed.node is :call(operator, _) and not @has_operator(operator)
+    :wrong_argument_count => blamed.node is :call(operator, arguments)
+      and @has_operator(operator)
+      and not @has_arity(operator, arguments.size)
+    :no_signature_fits(choices) => blamed.node is :call(operator, arguments)
+      and @has_arity(operator, arguments.size)
+      and choices.size == arguments.size
+      and every at in 0..arguments.size { @lists_types(choices[at], arguments[at]) }
+    :not_wanted_type(missing, types) => missing == wanted and @lists_types(types, blamed)
+  }
+}
+
+pub spec fn Rules.has_operator(self, operator: Str) -> Bool {
+  any each: Signature<T> { @has_signature(each) and each.operator == operator }
+}
+
+pub spec fn Rules.has_arity(self, operator: Str, count: Int) -> Bool {
+  any each: Signature<T> {
+    @has_signature(each) and each.operator == operator and each.parameters.size == count
+  }
+}
+
+// Whether the list has each type that the expression can be given, once, with the cheapest first.
+pub spec fn Rules.lists_types(self, types: [T], expr: Expr<T>) -> Bool {
+  opaque
+  (every each: T {
+    types.has(each) == any tree: Typed<T> { @is_typing(tree, expr, each) }
+  })
+    and every later in 0..types.size {
+      every earlier in 0..later {
+        types[earlier] != types[later] and @costs_no_more(expr, types[earlier], types[later])
+      }
+    }
+}
+
+// Whether the expression can be given the first type as cheaply as it can the second.
+pub spec fn Rules.costs_no_more(self, expr: Expr<T>, first: T, second: T) -> Bool {
+  any tree: Typed<T> {
+    @is_typing(tree, expr, first) and every other: Typed<T> {
+      if @is_typing(other, expr, second) { tree.total_cost() <= other.total_cost() }
+    }
+  }
+}
+
 pub spec fn Expr.has_subtree(self, subtree: Expr<T>) -> Bool {
   identical(self, subtree)
     or @node is :call(_, arguments)

@@ -34,8 +34,9 @@ fn listed<T: Shown>(types: [T], separator: Str) -> Text {
 // Explains why the expression can't be given the wanted type.
 fn Rules.explain(self, expr: Expr<T>, priced: Priced<T>, wanted: T) -> Untypable<T> {
   proved require @is_priced(priced, expr)
-  claim @blames_smallest(result, expr)
+  claim @blames_smallest(result, expr) and @is_reason(result.reason, result.subtree, wanted)
 
+  proof types_are_listed(self, priced, expr)
   culprit = @survey(expr, priced).smallest else return Untypable {
     path: [],
     subtree: expr,
@@ -43,6 +44,7 @@ fn Rules.explain(self, expr: Expr<T>, priced: Priced<T>, wanted: T) -> Untypable
   }
 
   :call(operator, _) = culprit.expr.node else panic("a leaf always has its own type")
+  proof arguments_types_are_listed(self, culprit.priced, culprit.expr)
   reason = @why_no_signature_fits(operator, culprit.priced.arguments)
   Untypable { path: culprit.path_up.reversed(), subtree: culprit.expr, reason }
 }
@@ -97,5 +99,7 @@ fn Rules.survey(self, expr: Expr<T>, priced: Priced<T>) -> Survey<T> {
 }
 
 fn Priced.types(self) -> List<T> {
+  claim are_by_cost(result, @costs)
+
   @costs.entry_list().sorted_by(entry => entry.value).map(entry => entry.key)
 }
