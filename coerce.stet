@@ -41,6 +41,8 @@ pub fn Rules.resolve(self, expr: Expr<T>, wanted: T) -> Outcome<T> fails TooDeep
 
   claim if succeeds and result is :untypable(found) {
     @is_reason(found.reason, found.subtree, wanted)
+      and expr.leads_to(found.path, found.subtree)
+      and @is_clear_left_of(expr, found.path, found.subtree.node_count())
   }
 
   // It only fails if the expression or one of its cheapest typings is too deep.

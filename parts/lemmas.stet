@@ -398,6 +398,17 @@ spec fn Rules.is_culprit(self, found: Culprit<T>, expr: Expr<T>) -> Bool {
     and found.size == found.expr.node_count()
 }
 
+spec fn Rules.is_leftmost(self, found: Culprit<T>, expr: Expr<T>) -> Bool {
+  expr.leads_to(found.path_up.reversed(), found.expr)
+    and @is_clear_left_of(expr, found.path_up.reversed(), found.size)
+}
+
+// Pushing a position on a path that goes up puts it at the front of the path that goes down.
+proof fn path_grows(path_up: [Size], at: Size) {
+  claim (path_up + [at]).reversed().first() == at
+  claim (path_up + [at]).reversed()[1..] == path_up.reversed()
+}
+
 spec fn Rules.none_smaller(self, smallest: Culprit<T>?, expr: Expr<T>) -> Bool {
   every each: Expr<T> {
     if expr.has_subtree(each) and not @is_typable(each) {

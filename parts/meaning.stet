@@ -124,6 +124,29 @@ pub spec fn Rules.costs_no_more(self, expr: Expr<T>, first: T, second: T) -> Boo
   }
 }
 
+// Whether the path leads to the subtree, by the position of an argument at each level.
+pub spec fn Expr.leads_to(self, path: [Size], subtree: Expr<T>) -> Bool {
+  at = path.first() else return identical(self, subtree)
+  @node is :call(_, arguments)
+    and at < arguments.size
+    and arguments[at].leads_to(path[1..], subtree)
+}
+
+// Whether each subtree to the left of the path has a typing, if it has at most `size` nodes.
+pub spec fn Rules.is_clear_left_of(self, expr: Expr<T>, path: [Size], size: Int) -> Bool {
+  at = path.first() else return true
+  expr.node is :call(_, arguments)
+    and at < arguments.size
+    and @is_clear_left_of(arguments[at], path[1..], size)
+    and every earlier in 0..at { @is_clear(arguments[earlier], size) }
+}
+
+pub spec fn Rules.is_clear(self, expr: Expr<T>, size: Int) -> Bool {
+  every each: Expr<T> {
+    if expr.has_subtree(each) and each.node_count() <= size { @is_typable(each) }
+  }
+}
+
 pub spec fn Expr.has_subtree(self, subtree: Expr<T>) -> Bool {
   identical(self, subtree)
     or @node is :call(_, arguments)

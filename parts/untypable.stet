@@ -35,6 +35,8 @@ fn listed<T: Shown>(types: [T], separator: Str) -> Text {
 fn Rules.explain(self, expr: Expr<T>, priced: Priced<T>, wanted: T) -> Untypable<T> {
   proved require @is_priced(priced, expr)
   claim @blames_smallest(result, expr) and @is_reason(result.reason, result.subtree, wanted)
+  claim expr.leads_to(result.path, result.subtree)
+  claim @is_clear_left_of(expr, result.path, result.subtree.node_count())
 
   proof types_are_listed(self, priced, expr)
   culprit = @survey(expr, priced).smallest else return Untypable {
@@ -76,16 +78,20 @@ fn Rules.survey(self, expr: Expr<T>, priced: Priced<T>) -> Survey<T> {
   proved require @is_priced(priced, expr)
   claim result.size == expr.node_count() and result.size > 0
   claim if result.smallest is some(found) { @is_culprit(found, expr) and found.size <= result.size }
+  claim if result.smallest is some(found) { @is_leftmost(found, expr) }
   claim @none_smaller(result.smallest, expr)
 
   var size = 1, smallest: Culprit<T>? = none
   for at, argument in expr.arguments() {
     invariant every done in 0..at { @none_smaller(smallest, expr.arguments()[done]) }
+    invariant if smallest is some(found) { @is_leftmost(found, expr) }
 
     var below = @survey(argument, priced.arguments[at])
     size += below.size
     var culprit = below.smallest.take() else continue
     if smallest is some(best) and best.size <= culprit.size { continue }
+    proof path_grows(culprit.path_up, at)
+    prove every done in 0..at { @is_clear(expr.arguments()[done], culprit.size) }
     culprit.path_up.push(at)
     smallest = culprit
   }
