@@ -35,6 +35,15 @@ pub fn Rules.resolve(self, expr: Expr<T>, wanted: T) -> Outcome<T> fails TooDeep
       and @is_cheapest(tie.second, expr, wanted)
   }
 
+  // The path leads to where the two differ, and there's no tie before it.
+  claim if succeeds and result is :ambiguous(tie) {
+    expr.leads_to(tie.path, tie.subtree)
+      and tie.first.differs_at(tie.second, tie.path)
+      and every other: Typed<T> {
+        if @is_cheapest(other, expr, wanted) { tie.first.agrees_before(other, tie.path) }
+      }
+  }
+
   claim if succeeds and result is :untypable(found) {
     @blames_smallest(found, expr) and every tree: Typed<T> { not @is_typing(tree, expr, wanted) }
   }

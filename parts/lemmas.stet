@@ -290,6 +290,71 @@ proof fn same_parts<T: Key + Copy + Owned>(
   parts_attain(rules, priced, other, expr, target)
 }
 
+// Whether all cheapest typings are the same as the tree, up to the node that the path leads to.
+spec fn Rules.is_settled_before(
+  self,
+  tree: Typed<T>,
+  expr: Expr<T>,
+  priced: Priced<T>,
+  target: T,
+  path: [Size],
+) -> Bool {
+  every other: Typed<T> {
+    if @attains(other, expr, priced, target) { tree.agrees_before(other, path) }
+  }
+}
+
+// If a tree's top is the only cheapest step, its first tie is the first one in its parts.
+proof fn settled_at_top<T: Key + Copy + Owned>(
+  rules: Rules<T>,
+  priced: Priced<T>,
+  tree: Typed<T>,
+  expr: Expr<T>,
+  target: T,
+  path: [Size],
+) {
+  require rules.is_priced(priced, expr), rules.attains(tree, expr, priced, target)
+  require every step: Step<T> {
+    if rules.is_cheapest_step(step, expr, priced, target) { step == tree.top() }
+  }
+
+  require match tree {
+    :leaf(_, _) => false
+    :call(signature, arguments) => path.first() is some(at)
+      and at < arguments.size
+      and rules.is_settled_before(
+        arguments[at],
+        expr.arguments()[at],
+        priced.arguments[at],
+        signature.parameters[at],
+        path[1..],
+      )
+      and every done in 0..at {
+        rules.is_alone(
+          arguments[done],
+          expr.arguments()[done],
+          priced.arguments[done],
+          signature.parameters[done],
+        )
+      }
+    :convert(conversion, inner) =>
+      rules.is_settled_before(inner, expr, priced, conversion.from, path)
+  }
+
+  claim rules.is_settled_before(tree, expr, priced, target, path)
+
+  prove every other: Typed<T> {
+    if rules.attains(other, expr, priced, target) { tree.agrees_before(other, path) }
+  } by {
+    parts_attain(rules, priced, other, expr, target)
+  }
+}
+
+spec fn Expr.has_path(self, path: [Size]) -> Bool {
+  at = path.first() else return true
+  @node is :call(_, arguments) and at < arguments.size and arguments[at].has_path(path[1..])
+}
+
 // The next four lemmas show that each cost that's recorded is that of some typing.
 proof fn leaf_is_real<T: Key + Copy + Owned>(rules: Rules<T>, expr: Expr<T>) {
   claim if expr.node is :leaf(_, own_type) { rules.has_typing_at_cost(expr, own_type, 0) }

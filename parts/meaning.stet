@@ -48,6 +48,44 @@ pub spec fn Rules.is_cheapest(self, tree: Typed<T>, expr: Expr<T>, wanted: T) ->
   }
 }
 
+// Whether the typings have different signatures or conversions at the node that the path leads to,
+// and are the same everywhere outside its subtree.
+pub spec fn Typed.differs_at(self, other: Typed<T>, path: [Size]) -> Bool {
+  if self is :convert(conversion, inner)
+      and other is :convert(its_conversion, its_inner)
+      and conversion == its_conversion {
+    inner.differs_at(its_inner, path)
+  } else if self is :call(signature, arguments)
+      and other is :call(its_signature, its_arguments)
+      and signature == its_signature {
+    path.first() is some(at)
+      and at < arguments.size
+      and arguments.size == its_arguments.size
+      and arguments[at].differs_at(its_arguments[at], path[1..])
+      and every each in 0..arguments.size { each == at or arguments[each] == its_arguments[each] }
+  } else {
+    path.is_empty() and self != other
+  }
+}
+
+// Whether the typings are the same at every node that's read before the one that the path leads to.
+// A call is read before its arguments.
+pub spec fn Typed.agrees_before(self, other: Typed<T>, path: [Size]) -> Bool {
+  at = path.first() else return true
+  match self {
+    :leaf(_, _) => false
+    :call(signature, arguments) => other is :call(its_signature, its_arguments)
+      and signature == its_signature
+      and at < arguments.size
+      and arguments.size == its_arguments.size
+      and arguments[at].agrees_before(its_arguments[at], path[1..])
+      and every earlier in 0..at { arguments[earlier] == its_arguments[earlier] }
+    :convert(conversion, inner) => other is :convert(its_conversion, its_inner)
+      and conversion == its_conversion
+      and inner.agrees_before(its_inner, path)
+  }
+}
+
 pub spec fn Rules.has_typing_at_cost(self, expr: Expr<T>, wanted: T, cost: Int) -> Bool {
   opaque
   any tree: Typed<T> { @is_typing(tree, expr, wanted) and tree.total_cost() == cost }

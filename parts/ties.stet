@@ -42,6 +42,12 @@ fn Rules.find_rival(
       and rival.tree.is_within(levels)
   }
 
+  claim if succeeds and result is some(rival) {
+    expr.has_path(rival.path_up.reversed())
+      and tree.differs_at(rival.tree, rival.path_up.reversed())
+      and @is_settled_before(tree, expr, priced, target, rival.path_up.reversed())
+  }
+
   claim if succeeds and result is none { @is_alone(tree, expr, priced, target) }
   claim if @all_within(expr, priced, target, levels) { succeeds }
 
@@ -68,6 +74,8 @@ fn Rules.find_rival(
 
         var rival = @find_rival(expr.arguments()[at], priced.arguments[at], argument, levels - 1)
           else continue
+        proof path_grows(rival.path_up, at)
+        proof settled_at_top(self, priced, tree, expr, target, (rival.path_up + [at]).reversed())
 
         // Copying the replaced argument too, at every level, would take quadratic time.
         var changed = copy arguments[..at]
@@ -79,6 +87,7 @@ fn Rules.find_rival(
       }
     }
     :convert(conversion, inner) => if @find_rival(expr, priced, inner, levels - 1) is some(rival) {
+      proof settled_at_top(self, priced, tree, expr, target, rival.path_up.reversed())
       return Rival { tree: :convert(conversion, rival.tree), path_up: rival.path_up }
     }
   }

@@ -43,6 +43,9 @@ pub fn Expr.arguments(self) -> [Expr<T>] {
 
 // The subtree that a path leads to, by the position of an argument at each level.
 fn Expr.at(self, path: [Size]) -> read Expr<T> {
+  proved require @has_path(path)
+  claim @leads_to(path, result)
+
   [position, ..] = path else return self
   @arguments()[position].at(path[1..])
 }
