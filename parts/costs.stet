@@ -83,9 +83,11 @@ fn Rules.add_conversions(self, edit costs: Map<T, Int>, expr: Expr<T>) {
   proved require @are_real(costs, expr)
   claim only_fell(old costs, costs) and @are_real(costs, expr)
   claim every source, _ in costs { @covers_conversions(costs, source, expr.allows_loss) }
+  claim terminates
 
   var waiting = Heap<Reached<T>>()
   for source, cost in costs {
+    invariant is_heap(waiting.items(), is_cheaper)
     invariant every each, known in costs {
       _rest.has(each) or waiting.items().has(Reached { source: each, cost: known })
     }
@@ -93,7 +95,19 @@ fn Rules.add_conversions(self, edit costs: Map<T, Int>, expr: Expr<T>) {
     waiting.push(Reached { source, cost }, is_cheaper)
   }
 
+  // The cheapest type goes first, so its cost is final. That keeps this fast where many routes lead
+  // to one type.
+  spec var unfollowed = SpecMap.of(@by_source)
   while waiting.pop(is_cheaper) is some(reached) {
+    decreases (unfollowed.size(), waiting.size)
+    invariant is_heap(waiting.items(), is_cheaper)
+    invariant every source, _ in @by_source {
+      unfollowed.has(source)
+        or @covers_conversions(costs, source, expr.allows_loss)
+          and costs.has(source)
+          and every each in waiting.items() { is_at_most(costs, source, each.cost) }
+    }
+
     invariant only_fell(old costs, costs) and @are_real(costs, expr)
     invariant every source, cost in costs {
       waiting.items().has(Reached { source, cost })
@@ -103,8 +117,18 @@ fn Rules.add_conversions(self, edit costs: Map<T, Int>, expr: Expr<T>) {
     // The type has been reached more cheaply since this entry was added.
     if costs.get(reached.source) != reached.cost { continue }
 
+    spec left = waiting.size
     ways_out = @conversions_from(reached.source)
     for at, conversion in ways_out {
+      invariant is_heap(waiting.items(), is_cheaper)
+      invariant every each in waiting.items() { reached.cost <= each.cost }
+      invariant unfollowed.has(reached.source) or waiting.size == left
+      invariant every source, _ in @by_source {
+        unfollowed.has(source)
+          or @covers_conversions(costs, source, expr.allows_loss)
+            and is_at_most(costs, source, reached.cost)
+      }
+
       invariant only_fell(old costs, costs) and @are_real(costs, expr)
       invariant costs.get(reached.source) == reached.cost
       invariant every done in 0..at {
@@ -121,11 +145,15 @@ fn Rules.add_conversions(self, edit costs: Map<T, Int>, expr: Expr<T>) {
 
       cost = reached.cost + conversion.cost
       if conversion.is_allowed(expr.allows_loss) and improves(costs, conversion.to, cost) {
+        // A type only lowers another's cost the first time that it's followed.
+        prove unfollowed.has(reached.source)
         proof conversion_is_real(self, expr, conversion, reached.cost)
         costs[conversion.to] = cost
         waiting.push(Reached { source: conversion.to, cost }, is_cheaper)
       }
     }
+
+    spec unfollowed = unfollowed.without(reached.source)
   }
 }
 
