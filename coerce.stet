@@ -22,6 +22,7 @@ pub type Outcome<T: Key + Copy + Owned> =
 // Gives the expression the wanted type, at the lowest total cost of conversions.
 pub fn Rules.resolve(self, expr: Expr<T>, wanted: T) -> Outcome<T> fails TooDeep {
   claim terminates
+  claim never panics except [add, "deep recursion"]
   claim if succeeds and result is :typed(tree) {
     @is_cheapest(tree, expr, wanted) and every other: Typed<T> {
       if @is_typing(other, expr, wanted) and other != tree {
@@ -83,6 +84,7 @@ pub fn Rules.resolve(self, expr: Expr<T>, wanted: T) -> Outcome<T> fails TooDeep
 // Returns every type that the expression can be given, with the lowest cost of giving it that type.
 pub fn Rules.costs(self, expr: Expr<T>) -> Map<T, Int> fails TooDeep {
   claim terminates
+  claim never panics except [add, "deep recursion"]
   claim succeeds == expr.is_within(max_levels)
   claim if succeeds {
     every each, cost in result { @has_typing_at_cost(expr, each, cost) }

@@ -50,7 +50,8 @@ fn Rules.cheapest_steps(self, expr: Expr<T>, priced: Priced<T>, target: T) -> Li
     }
 
     if conversion.is_allowed(expr.allows_loss)
-        and priced.costs.get(conversion.from) == lowest - conversion.cost {
+        and priced.costs.get(conversion.from) is some(before)
+        and add(before, conversion.cost) == lowest {
       steps.push(:convert(conversion))
     }
   }

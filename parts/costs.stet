@@ -70,7 +70,7 @@ fn arguments_cost<T: Key + Copy + Owned>(parameters: [T], arguments: [Priced<T>]
   if parameters.size != arguments.size { return none }
 
   var total = 0
-  for at, parameter in parameters { total += try arguments[at].costs.get(parameter) }
+  for at, parameter in parameters { total = add(total, try arguments[at].costs.get(parameter)) }
 
   total
 }
@@ -143,7 +143,7 @@ fn Rules.add_conversions(self, edit costs: Map<T, Int>, expr: Expr<T>) {
           or @covers_conversions(costs, source, expr.allows_loss)
       }
 
-      cost = reached.cost + conversion.cost
+      cost = add(reached.cost, conversion.cost)
       if conversion.is_allowed(expr.allows_loss) and improves(costs, conversion.to, cost) {
         // A type only lowers another's cost the first time that it's followed.
         prove unfollowed.has(reached.source)
@@ -165,3 +165,7 @@ fn improves<T: Key + Copy + Owned>(costs: Map<T, Int>, target: T, cost: Int) -> 
 }
 
 fn is_cheaper<T: Key + Copy + Owned>(a: Reached<T>, b: Reached<T>) -> Bool { a.cost < b.cost }
+
+// Adds costs or sizes. It's a function so that the claims on panics can allow just this overflow,
+// which takes a tree of more than two billion nodes and conversions.
+fn add(a: Int, b: Int) -> Int { a + b }

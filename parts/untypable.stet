@@ -87,7 +87,7 @@ fn Rules.survey(self, expr: Expr<T>, priced: Priced<T>) -> Survey<T> {
     invariant if smallest is some(found) { @is_leftmost(found, expr) }
 
     var below = @survey(argument, priced.arguments[at])
-    size += below.size
+    size = add(size, below.size)
     var culprit = below.smallest.take() else continue
     if smallest is some(best) and best.size <= culprit.size { continue }
     proof path_grows(culprit.path_up, at)
