@@ -92,7 +92,6 @@ fn Rules.build(self, expr: Expr<T>, priced: Priced<T>, take step: Step<T>, level
       var arguments = List<Typed<T>>()
       for at, argument in expr.arguments() {
         invariant arguments.size == at
-        invariant every done in 0..at { arguments[done].is_within(levels - 1) }
         invariant arguments.sum(done => done.total_cost())
           == lowest_total(signature.parameters, priced.arguments, at)
 

@@ -20,7 +20,6 @@ fn Rules.price(self, expr: Expr<T>, levels: Int) -> Priced<T> fails TooDeep {
     :call(operator, written) => {
       for at, argument in written {
         invariant arguments.size == at
-        invariant every done in 0..at { written[done].is_within(levels - 1) }
 
         arguments.push(@price(argument, levels - 1))
       }

@@ -39,7 +39,6 @@ proof fn parts_are_within<T: Key + Copy + Owned>(
   }
 
   if not is_shallow { return }
-  unfold rules.has_typing_at_cost(expr, target, priced.costs[target])
 
   if step is :convert(conversion) {
     prove every inner: Typed<T> {

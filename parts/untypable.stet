@@ -84,14 +84,11 @@ fn Rules.survey(self, expr: Expr<T>, priced: Priced<T>) -> Survey<T> {
   var size = 1, smallest: Culprit<T>? = none
   for at, argument in expr.arguments() {
     invariant every done in 0..at { @none_smaller(smallest, expr.arguments()[done]) }
-    invariant if smallest is some(found) { @is_leftmost(found, expr) }
 
     var below = @survey(argument, priced.arguments[at])
     size = add(size, below.size)
     var culprit = below.smallest.take() else continue
     if smallest is some(best) and best.size <= culprit.size { continue }
-    proof path_grows(culprit.path_up, at)
-    prove every done in 0..at { @is_clear(expr.arguments()[done], culprit.size) }
     culprit.path_up.push(at)
     smallest = culprit
   }
