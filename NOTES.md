@@ -17,6 +17,3 @@
 - A signature or a conversion that's declared twice counts once, and doesn't tie with itself.
 - Two conversions may join the same types, such as a cheap lossy one and a costly exact one. At equal cost they tie, wherever both are allowed.
 - Only the total cost decides. Fewer conversions, or exact ones, don't break a tie, so a free conversion can tie with no conversion.
-- Of several ties, the first in reading order is reported, with a call coming before its arguments.
-- A tie fails with `TooDeep` if either of the two typings that it would show has too many levels.
-- Of several untypable subtrees that are equally small, the leftmost is blamed.

@@ -56,24 +56,38 @@ Your types can be a variant, as above, or Text or any other key.
 | `:untypable(problem)` | The `subtree` to blame, with its `path`, and a `reason`. |
 
 - A path is the position of an argument at each level from the root, so you can follow it through your own syntax tree to a place in the source.
+- A reason is `:unknown_operator`, `:wrong_argument_count`, `:no_signature_fits` with the types that each argument can have, or `:not_wanted_type` with the types that the whole expression can have.
 - Conversions chain, and each step is a node of its own. A cost is a `u32`.
 - For a literal that could be several types, use an operator with no parameters and a signature for each. For an operator with a varying number of arguments, declare a signature for each number.
-- A tree can have 4,096 levels (`max_levels`), counting the conversions that are inserted. A deeper one fails with `TooDeep`.
+- A tree can have 4,096 levels (`max_levels`), counting the conversions that are inserted. A deeper one fails with `TooDeep`, and so does a tie if either of the typings that it would show is deeper. A refusal and `costs` insert nothing, so only the expression's own levels count.
 - Time and memory grow with the number of nodes, times the rules that apply at each. A million nodes over four types take about a second and 400 MB.
 
 ## What's proved
-Whenever `resolve` returns, for any rules and any expression:
+For any rules and any expression, `resolve` and `costs` finish, and don't panic, apart from the two checks at run time below.
+- `costs` fails with `TooDeep` exactly when the expression has more than `max_levels` levels.
+- `resolve` fails then too, and otherwise only if a cheapest typing has more. No typing that it returns has more.
+
+Whenever `resolve` returns:
 - A typed tree is your expression with only declared conversions added. Every operator receives exactly the types that it declares, and the root has the wanted type.
 - A lossy conversion appears only at a node that allows it.
 - Every other typing costs more than the one that's returned as typed.
 - An ambiguity shows two different typings that both follow these rules, and no typing costs less than either.
+- Its path leads to its subtree. The two typings differ at that node, and nowhere outside its subtree. It's the first tie in reading order, with a call coming before its arguments.
 - An expression is refused only if it has no typing of the wanted type. The subtree that's blamed has no typing of any type, and every subtree with fewer nodes has one. If every subtree has one, the whole expression is blamed.
+- A refusal's path leads to its subtree, which is the leftmost if several are equally small.
+- Its reason is true. An operator is called unknown just when it has no signature, and the number of arguments is blamed just when it has signatures but none takes that many. Each list of types has exactly those that are possible, once each, with the cheapest first.
 
-It's also proved that `Rules.new` keeps exactly the rules that it's given, apart from conversions of a type to itself, that `costs` returns the lowest cost of each type that's possible and no others, and that `cost()` is the total of a tree's conversions. The claims are in coerce.stet and parts/rules.stet, and the words that they use are defined in parts/meaning.stet. The proofs are checked with Text as the types' names.
+It's also proved that `Rules.new`, when it returns, keeps exactly the rules that it's given, apart from conversions of a type to itself, that `costs` returns the lowest cost of each type that's possible and no others, and that `cost()` is the total of a tree's conversions. The claims are in coerce.stet, parts/rules.stet and parts/trees.stet, and the words that they use are defined in parts/meaning.stet. The proofs are checked with Text, Int and the demo's variant as the types' names, and not for every possible key.
 
 ## What's only tested
-- The paths, the place that an ambiguity points to, the reasons and the printed text.
-- That `Rules.new` refuses free loops and nothing else.
-- That `resolve` finishes, and fails with `TooDeep` only past the limit.
+- That `Rules.new` finishes, refuses free loops and nothing else, and names a real loop.
+- The printed text, and the helpers `leaf`, `call`, `allowing_loss` and `result_type`.
+- Speed. The proofs don't say how long a call takes.
 
-tests/model.tests compares the package with a list of every typing, on random languages, and test/large.stet runs large and deep trees. Indexes and sums that aren't proved safe are checked at run time.
+tests/model.tests compares the package with a list of every typing, on random languages, and tries every way to join four types for free. tests/depth.tests tries each outcome on both sides of the depth limit. test/large.stet runs large and deep trees, and languages with many routes to a type, each under a limit on CPU time. Memory was only measured by hand.
+
+## What's checked at run time
+- A total that doesn't fit in 64 bits panics. That takes a tree of more than two billion nodes and conversions.
+- Running out of stack panics. It's tested that `max_levels` levels fit, in a task too. The limit doesn't cover a `Typed` tree that you build yourself, and then print or call `cost()` on.
+
+The indexes in `Rules.new` are checked at run time too.

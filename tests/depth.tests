@@ -13,6 +13,9 @@ fn buried(take expr: Expr<Kind>, additions: Int, addend: Expr<Kind>) -> Expr<Kin
 
 fn nested(levels: Int) -> Expr<Kind> { buried(whole("n"), levels - 1, whole("n")) }
 
+// The claims and the tests below follow the constant, so they wouldn't notice if it were lowered.
+test "the limit is the one that README.md promises" { expect max_levels == 4096 }
+
 test "a tree can have max_levels levels, counting its conversions" {
   rules = formula_rules()
   expect rules.resolve(nested(max_levels), :whole) is :typed(_)
