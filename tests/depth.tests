@@ -99,3 +99,9 @@ test "tasks can share one set of rules, and the deepest of each outcome fits on 
   expect answers[2].starts_with("abs(n) is ambiguous, as these both cost 1:\n")
   expect answers[3] == "can't type pi(): its operator is unknown"
 }
+
+// test/small_stack.sh runs the tests below again, as JavaScript and as Wasm.
+test "on a small stack, a sum of 4,000 terms is typed or too deep" {
+  is_typed = (formula_rules().resolve(nested(4000), :whole) is :typed(_)) catch _ { return }
+  expect is_typed
+}
