@@ -105,3 +105,28 @@ test "on a small stack, a sum of 4,000 terms is typed or too deep" {
   is_typed = (formula_rules().resolve(nested(4000), :whole) is :typed(_)) catch _ { return }
   expect is_typed
 }
+
+test "on a small stack, each outcome is given and printed or is too deep, at any depth" {
+  levels = each(3, 256, 257, 1000, 3000, max_levels, 100_000)
+  (expr, wanted, ending) = each(
+    (nested(levels), Kind.whole, "n: whole): whole"),
+    (deep_tie(levels + 1), Kind.decimal, "x: decimal): decimal"),
+    (deep_mistake(levels), Kind.whole, "its operator is unknown"),
+    (nested(levels), Kind.date, "but not date"),
+  )
+
+  outcome = formula_rules().resolve(expr, wanted) catch _ { return }
+  expect shown(outcome).ends_with(ending)
+}
+
+test "on a small stack, costs answers or is too deep, at any depth" {
+  levels = each(3, 256, 257, 1000, 3000, max_levels, 100_000)
+  costs = formula_rules().costs(nested(levels)) catch _ { return }
+  expect costs.get(:text) == 6
+}
+
+test "on a small stack, a chain of conversions is inserted or is too deep, at any length" {
+  steps = each(3, 255, 256, 1000, 3000, max_levels, 100_000)
+  outcome = two_routes(steps, each(true, false)).resolve(leaf("x", 0), steps) catch _ { return }
+  expect outcome is :ambiguous(tie) and tie.first.cost() == steps and tie.second.cost() == steps
+}
