@@ -60,11 +60,12 @@ Your types can be a variant, as above, or Text or any other key.
 - Conversions chain, and each step is a node of its own. A cost is a `u32`.
 - For a literal that could be several types, use an operator with no parameters and a signature for each. For an operator with a varying number of arguments, declare a signature for each number.
 - A tree can have 4,096 levels (`max_levels`), counting the conversions that are inserted. A deeper one fails with `TooDeep`, and so does a tie if either of the typings that it would show is deeper. A refusal and `costs` insert nothing, so only the expression's own levels count.
+- `resolve` and `costs` take a `level_limit` that replaces the 4,096. **In JavaScript, in Wasm, or on a thread whose stack is 1 MiB or less, lower it,** as in `rules.resolve(expr, wanted, level_limit: 256)`. Otherwise a deep tree runs out of stack there, and panics.
 - Time and memory grow with the number of nodes, times the rules that apply at each. A million nodes over four types take about a second and 400 MB.
 
 ## What's proved
 For any rules and any expression, `resolve` and `costs` finish, and don't panic, apart from the two checks at run time below.
-- `costs` fails with `TooDeep` exactly when the expression has more than `max_levels` levels.
+- `costs` fails with `TooDeep` exactly when the expression has more levels than the limit.
 - `resolve` fails then too, and otherwise only if a cheapest typing has more. No typing that it returns has more.
 
 Whenever `resolve` returns:
@@ -84,10 +85,10 @@ It's also proved that `Rules.new`, when it returns, keeps exactly the rules that
 - The printed text, and the helpers `leaf`, `call`, `allowing_loss` and `result_type`.
 - Speed. The proofs don't say how long a call takes.
 
-tests/model.tests compares the package with a list of every typing, on random languages, and tries every way to join four types for free. tests/depth.tests tries each outcome on both sides of the depth limit. test/large.stet runs large and deep trees, and languages with many routes to a type, each under a limit on CPU time. Memory was only measured by hand.
+tests/model.tests compares the package with a list of every typing, on random languages, and tries every way to join four types for free. tests/depth.tests tries each outcome on both sides of the depth limit, and test/small_stack.sh does so as JavaScript and as Wasm. test/large.stet runs large and deep trees, and languages with many routes to a type, each under a limit on CPU time. Memory was only measured by hand.
 
 ## What's checked at run time
 - A total that doesn't fit in 64 bits panics. That takes a tree of more than two billion nodes and conversions.
-- Running out of stack panics. It's tested that `max_levels` levels fit, in a task too. The limit doesn't cover a `Typed` tree that you build yourself, and then print or call `cost()` on.
+- Running out of stack panics. It's tested that 4,096 levels fit in a native program and its tasks, and that 256 fit in JavaScript and Wasm under Node. Browsers haven't been tried. A very large value for a type, such as an array of hundreds of numbers, makes each level take more stack. The limit doesn't cover a `Typed` tree that you build yourself, and then print or call `cost()` on.
 
 The indexes in `Rules.new` are checked at run time too.

@@ -10,8 +10,9 @@ import graph { Graph }
 part parts/trees, parts/rules, parts/costs, parts/choices, parts/ties, parts/untypable
 part parts/meaning, parts/lemmas, parts/depth_lemmas, parts/reason_lemmas
 
-// Trees are walked by recursion, so one with more levels than this fails with TooDeep before it can
-// overflow the stack. A conversion that has to be inserted counts as a level.
+// Trees are walked by recursion, so one with more levels than a call's `level_limit` fails with
+// TooDeep. This default suits a native program. JavaScript, Wasm or a thread with a small stack
+// would run out of stack first and panic, so pass a lower limit there, such as 256.
 pub const max_levels = 4096
 
 pub type Outcome<T: Key + Copy + Owned> =
@@ -19,8 +20,10 @@ pub type Outcome<T: Key + Copy + Owned> =
   | ambiguous(Ambiguity<T>)
   | untypable(Untypable<T>)
 
-// Gives the expression the wanted type, at the lowest total cost of conversions.
-pub fn Rules.resolve(self, expr: Expr<T>, wanted: T) -> Outcome<T> fails TooDeep {
+// Gives the expression the wanted type, at the lowest total cost of conversions. A conversion that
+// has to be inserted counts toward the limit on levels.
+pub fn Rules.resolve(self, expr: Expr<T>, wanted: T, level_limit: Int = max_levels) -> Outcome<T>
+    fails TooDeep {
   claim terminates
   claim never panics except [add, "deep recursion"]
   claim if succeeds and result is :typed(tree) {
@@ -57,35 +60,36 @@ pub fn Rules.resolve(self, expr: Expr<T>, wanted: T) -> Outcome<T> fails TooDeep
   }
 
   // It only fails if the expression or one of its cheapest typings is too deep.
-  claim if fails and expr.is_within(max_levels) {
+  claim if fails and expr.is_within(level_limit) {
     any tree: Typed<T> {
-      @is_cheapest(tree, expr, wanted) and not tree.is_within(max_levels)
+      @is_cheapest(tree, expr, wanted) and not tree.is_within(level_limit)
     }
   }
 
   claim if succeeds {
-    expr.is_within(max_levels) and match result {
-      :typed(tree) => tree.is_within(max_levels)
-      :ambiguous(tie) => tie.first.is_within(max_levels) and tie.second.is_within(max_levels)
+    expr.is_within(level_limit) and match result {
+      :typed(tree) => tree.is_within(level_limit)
+      :ambiguous(tie) => tie.first.is_within(level_limit) and tie.second.is_within(level_limit)
       :untypable(_) => true
     }
   }
 
-  priced = @price(expr, max_levels)
+  priced = @price(expr, level_limit)
   proof no_typing_is_cheaper(self, priced, expr)
   if not priced.costs.has(wanted) { return :untypable(@explain(expr, priced, wanted)) }
 
-  tree = @build(expr, priced, @cheapest_step(expr, priced, wanted), max_levels)
-  rival = @find_rival(expr, priced, tree, max_levels) else return :typed(tree)
+  tree = @build(expr, priced, @cheapest_step(expr, priced, wanted), level_limit)
+  rival = @find_rival(expr, priced, tree, level_limit) else return :typed(tree)
   path = rival.path_up.reversed()
   :ambiguous(Ambiguity { path, subtree: expr.at(path), first: tree, second: rival.tree })
 }
 
 // Returns every type that the expression can be given, with the lowest cost of giving it that type.
-pub fn Rules.costs(self, expr: Expr<T>) -> Map<T, Int> fails TooDeep {
+pub fn Rules.costs(self, expr: Expr<T>, level_limit: Int = max_levels) -> Map<T, Int>
+    fails TooDeep {
   claim terminates
   claim never panics except [add, "deep recursion"]
-  claim succeeds == expr.is_within(max_levels)
+  claim succeeds == expr.is_within(level_limit)
   claim if succeeds {
     every each, cost in result { @has_typing_at_cost(expr, each, cost) }
   }
@@ -100,7 +104,7 @@ pub fn Rules.costs(self, expr: Expr<T>) -> Map<T, Int> fails TooDeep {
     }
   }
 
-  priced = @price(expr, max_levels)
+  priced = @price(expr, level_limit)
   proof no_typing_is_cheaper(self, priced, expr)
   priced.costs
 }

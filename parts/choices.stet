@@ -97,7 +97,7 @@ fn Rules.build(self, expr: Expr<T>, priced: Priced<T>, take step: Step<T>, level
 
         below = @cheapest_step(argument, priced.arguments[at], signature.parameters[at])
 
-        // allow(deep-input): `levels` starts at max_levels.
+        // allow(deep-input): `levels` starts at the caller's limit.
         arguments.push(@build(argument, priced.arguments[at], below, levels - 1))
       }
 

@@ -100,33 +100,65 @@ test "tasks can share one set of rules, and the deepest of each outcome fits on 
   expect answers[3] == "can't type pi(): its operator is unknown"
 }
 
-// test/small_stack.sh runs the tests below again, as JavaScript and as Wasm.
-test "on a small stack, a sum of 4,000 terms is typed or too deep" {
-  is_typed = (formula_rules().resolve(nested(4000), :whole) is :typed(_)) catch _ { return }
-  expect is_typed
+test "a caller with enough stack can raise the limit" {
+  rules = formula_rules()
+  expect rules.resolve(nested(10_000), :whole, level_limit: 10_000) is :typed(_)
+  expect rules.resolve(nested(10_001), :whole, level_limit: 10_000) fails TooDeep {}
+  expect rules.costs(nested(10_000), level_limit: 10_000).get(:text) == 6
 }
 
-test "on a small stack, each outcome is given and printed or is too deep, at any depth" {
-  levels = each(3, 256, 257, 1000, 3000, max_levels, 100_000)
+test "a leaf takes one level, so nothing fits under a lower limit" {
+  rules = formula_rules()
+  expect rules.resolve(whole("n"), :whole, level_limit: 1) is :typed(_)
+
+  level_limit = each(0, -1, Int.min_value())
+  expect rules.resolve(whole("n"), :whole, level_limit) fails TooDeep {}
+  expect rules.costs(whole("n"), level_limit) fails TooDeep {}
+}
+
+// README.md recommends this for a small stack. test/small_stack.sh runs the tests below again, as
+// JavaScript and as Wasm.
+const small_limit = 256
+
+const depths = [4, small_limit, small_limit + 1, 1000, 3000, max_levels, 100_000]
+
+test "on a small stack, a sum of 4,000 terms is too deep" {
+  expect formula_rules().resolve(nested(4000), :whole, small_limit) fails TooDeep {}
+}
+
+test "on a small stack, each outcome is given and printed up to the limit, and no further" {
+  levels = each(depths)
   (expr, wanted, ending) = each(
     (nested(levels), Kind.whole, "n: whole): whole"),
-    (deep_tie(levels + 1), Kind.decimal, "x: decimal): decimal"),
+    (deep_tie(levels), Kind.decimal, "x: decimal): decimal"),
     (deep_mistake(levels), Kind.whole, "its operator is unknown"),
     (nested(levels), Kind.date, "but not date"),
   )
 
-  outcome = formula_rules().resolve(expr, wanted) catch _ { return }
-  expect shown(outcome).ends_with(ending)
+  if levels <= small_limit {
+    expect shown(formula_rules().resolve(expr, wanted, small_limit)).ends_with(ending)
+  } else {
+    expect formula_rules().resolve(expr, wanted, small_limit) fails TooDeep {}
+  }
 }
 
-test "on a small stack, costs answers or is too deep, at any depth" {
-  levels = each(3, 256, 257, 1000, 3000, max_levels, 100_000)
-  costs = formula_rules().costs(nested(levels)) catch _ { return }
-  expect costs.get(:text) == 6
+test "on a small stack, costs answers up to the limit, and no further" {
+  levels = each(depths)
+  if levels <= small_limit {
+    expect formula_rules().costs(nested(levels), small_limit).get(:text) == 6
+  } else {
+    expect formula_rules().costs(nested(levels), small_limit) fails TooDeep {}
+  }
 }
 
-test "on a small stack, a chain of conversions is inserted or is too deep, at any length" {
-  steps = each(3, 255, 256, 1000, 3000, max_levels, 100_000)
-  outcome = two_routes(steps, each(true, false)).resolve(leaf("x", 0), steps) catch _ { return }
-  expect outcome is :ambiguous(tie) and tie.first.cost() == steps and tie.second.cost() == steps
+test "on a small stack, a chain of conversions is inserted up to the limit, and no further" {
+  steps = each(depths) - 1
+  rules = two_routes(steps, is_direct_first: each(true, false))
+  if steps < small_limit {
+    expect rules.resolve(leaf("x", 0), steps, small_limit) is :ambiguous(tie)
+      and tie.first.cost() == steps
+      and tie.second.cost() == steps
+  } else {
+    expect rules.resolve(leaf("x", 0), steps, small_limit) fails TooDeep {}
+  }
 }
