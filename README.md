@@ -61,7 +61,7 @@ Your types can be a variant, as above, or Text or any other key.
 - For a literal that could be several types, use an operator with no parameters and a signature for each. For an operator with a varying number of arguments, declare a signature for each number.
 - A tree can have 4,096 levels (`max_levels`), counting the conversions that are inserted. A deeper one fails with `TooDeep`, and so does a tie if either of the typings that it would show is deeper. A refusal and `costs` insert nothing, so only the expression's own levels count.
 - `resolve` and `costs` take a `level_limit` that replaces the 4,096. **In JavaScript, in Wasm, or on a thread whose stack is 1 MiB or less, lower it,** as in `rules.resolve(expr, wanted, level_limit: 256)`. Otherwise a deep tree runs out of stack there, and panics.
-- Time and memory grow with the number of nodes, times the rules that apply at each. A million nodes over four types take about a second and 400 MB.
+- Time and memory grow with the number of nodes, times the size of the language. The signatures of a node's operator and the conversions to its type are all looked at, even those that it can't use, and again for each conversion that's inserted. A million nodes over four types take about a second and 400 MB.
 
 ## What's proved
 For any rules and any expression, `resolve` and `costs` finish, and don't panic, apart from the two checks at run time below.
@@ -78,7 +78,7 @@ Whenever `resolve` returns:
 - A refusal's path leads to its subtree, which is the leftmost if several are equally small.
 - Its reason is true. An operator is called unknown just when it has no signature, and the number of arguments is blamed just when it has signatures but none takes that many. Each list of types has exactly those that are possible, once each, with the cheapest first.
 
-It's also proved that `Rules.new`, when it returns, keeps exactly the rules that it's given, apart from conversions of a type to itself, that `costs` returns the lowest cost of each type that's possible and no others, and that `cost()` is the total of a tree's conversions. The claims are in coerce.stet, parts/rules.stet and parts/trees.stet, and the words that they use are defined in parts/meaning.stet. The proofs are checked with Text, Int and the demo's variant as the types' names, and not for every possible key.
+It's also proved that `Rules.new`, when it returns, keeps exactly the rules that it's given, apart from conversions of a type to itself, that `costs` returns the lowest cost of each type that's possible and no others, and that `cost()` is the total of a tree's conversions. The claims are in coerce.stet, parts/rules.stet and parts/trees.stet, and the words that they use are defined in parts/meaning.stet. The proofs are checked with Text and Int as the types' names, and those of `Rules.new` and `resolve` with the demo's variant too. They aren't checked for every possible key.
 
 ## What's only tested
 - That `Rules.new` finishes, refuses free loops and nothing else, and names a real loop.
