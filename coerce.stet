@@ -75,10 +75,10 @@ pub fn Rules.resolve(self, expr: Expr<T>, wanted: T, level_limit: Int = max_leve
   }
 
   priced = @price(expr, level_limit)
-  proof no_typing_is_cheaper(self, priced, expr)
-  if not priced.costs.has(wanted) { return :untypable(@explain(expr, priced, wanted)) }
+  proof no_typing_is_better(self, priced, expr)
+  if not priced.scores.has(wanted) { return :untypable(@explain(expr, priced, wanted)) }
 
-  tree = @build(expr, priced, @cheapest_step(expr, priced, wanted), level_limit)
+  tree = @build(expr, priced, @best_step(expr, priced, wanted), level_limit)
   rival = @find_rival(expr, priced, tree, level_limit) else return :typed(tree)
   path = rival.path_up.reversed()
   :ambiguous(Ambiguity { path, subtree: expr.at(path), first: tree, second: rival.tree })
@@ -105,6 +105,6 @@ pub fn Rules.costs(self, expr: Expr<T>, level_limit: Int = max_levels) -> Map<T,
   }
 
   priced = @price(expr, level_limit)
-  proof no_typing_is_cheaper(self, priced, expr)
-  priced.costs
+  proof no_typing_is_better(self, priced, expr)
+  priced.scores
 }

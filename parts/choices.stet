@@ -14,13 +14,13 @@ fn Typed.top(self) -> Step<T> {
 }
 
 // Every step that can be at the top of a cheapest way to give a node the target type.
-fn Rules.cheapest_steps(self, expr: Expr<T>, priced: Priced<T>, target: T) -> List<Step<T>> {
+fn Rules.best_steps(self, expr: Expr<T>, priced: Priced<T>, target: T) -> List<Step<T>> {
   claim every step: Step<T> {
-    result.has(step) == @is_cheapest_step(step, expr, priced, target)
+    result.has(step) == @is_best_step(step, expr, priced, target)
   }
 
   var steps = List<Step<T>>()
-  lowest = priced.costs.get(target) else return steps
+  lowest = priced.scores.get(target) else return steps
 
   match expr.node {
     :leaf(label, own_type) => if own_type == target and lowest == 0 {
@@ -31,11 +31,11 @@ fn Rules.cheapest_steps(self, expr: Expr<T>, priced: Priced<T>, target: T) -> Li
         steps.has(step)
           == (step is :call(each)
             and @signatures_of(operator)[..at].has(each)
-            and @is_cheapest_step(step, expr, priced, target))
+            and @is_best_step(step, expr, priced, target))
       }
 
       if signature.returns == target
-          and arguments_cost(signature.parameters, priced.arguments) == lowest {
+          and arguments_score(signature.parameters, priced.arguments) == lowest {
         steps.push(:call(signature))
       }
     }
@@ -44,13 +44,13 @@ fn Rules.cheapest_steps(self, expr: Expr<T>, priced: Priced<T>, target: T) -> Li
   for at, conversion in @conversions_to(target) {
     invariant every step: Step<T> {
       steps.has(step)
-        == (@is_cheapest_step(step, expr, priced, target)
+        == (@is_best_step(step, expr, priced, target)
           and (step is not :convert(_)
             or step is :convert(each) and @conversions_to(target)[..at].has(each)))
     }
 
     if conversion.is_allowed(expr.allows_loss)
-        and priced.costs.get(conversion.from) is some(before)
+        and priced.scores.get(conversion.from) is some(before)
         and add(before, conversion.cost) == lowest {
       steps.push(:convert(conversion))
     }
@@ -59,14 +59,14 @@ fn Rules.cheapest_steps(self, expr: Expr<T>, priced: Priced<T>, target: T) -> Li
   steps
 }
 
-fn Rules.cheapest_step(self, expr: Expr<T>, priced: Priced<T>, target: T) -> Step<T> {
-  proved require @is_priced(priced, expr), priced.costs.has(target)
-  claim @is_cheapest_step(result, expr, priced, target)
+fn Rules.best_step(self, expr: Expr<T>, priced: Priced<T>, target: T) -> Step<T> {
+  proved require @is_priced(priced, expr), priced.scores.has(target)
+  claim @is_best_step(result, expr, priced, target)
 
-  var steps = @cheapest_steps(expr, priced, target)
+  var steps = @best_steps(expr, priced, target)
 
   // No claim needs this step, but it shows that the panic below can't happen.
-  prove not steps.is_empty() by { some_step_is_cheapest(self, priced, expr, target) }
+  prove not steps.is_empty() by { some_step_is_best(self, priced, expr, target) }
   steps.pop() else panic("a type that has a cost was reached by some step")
 }
 
@@ -75,7 +75,7 @@ fn Rules.cheapest_step(self, expr: Expr<T>, priced: Priced<T>, target: T) -> Ste
 fn Rules.build(self, expr: Expr<T>, priced: Priced<T>, take step: Step<T>, levels: Int) -> Typed<T>
     fails TooDeep {
   spec target = (old step).result_type()
-  proved require @is_priced(priced, expr), @is_cheapest_step(step, expr, priced, target)
+  proved require @is_priced(priced, expr), @is_best_step(step, expr, priced, target)
   decreases levels
   claim if succeeds {
     @attains(result, expr, priced, target) and result.top() == old step and result.is_within(levels)
@@ -95,7 +95,7 @@ fn Rules.build(self, expr: Expr<T>, priced: Priced<T>, take step: Step<T>, level
         invariant arguments.sum(done => done.total_cost())
           == lowest_total(signature.parameters, priced.arguments, at)
 
-        below = @cheapest_step(argument, priced.arguments[at], signature.parameters[at])
+        below = @best_step(argument, priced.arguments[at], signature.parameters[at])
 
         // allow(deep-input): `levels` starts at the caller's limit.
         arguments.push(@build(argument, priced.arguments[at], below, levels - 1))
@@ -104,7 +104,7 @@ fn Rules.build(self, expr: Expr<T>, priced: Priced<T>, take step: Step<T>, level
       :call(signature, arguments)
     }
     :convert(conversion) => {
-      inner = @build(expr, priced, @cheapest_step(expr, priced, conversion.from), levels - 1)
+      inner = @build(expr, priced, @best_step(expr, priced, conversion.from), levels - 1)
       :convert(conversion, inner)
     }
   }

@@ -20,7 +20,7 @@ proof fn parts_are_within<T: Key + Copy + Owned>(
   spec target = step.result_type()
   spec is_shallow = rules.all_within(expr, priced, target, levels)
 
-  require rules.is_priced(priced, expr), rules.is_cheapest_step(step, expr, priced, target)
+  require rules.is_priced(priced, expr), rules.is_best_step(step, expr, priced, target)
 
   claim if is_shallow { levels > 0 }
   claim if is_shallow and step is :convert(conversion) {
@@ -82,7 +82,7 @@ proof fn argument_is_within<T: Key + Copy + Owned>(
   spec parameters = signature.parameters
 
   require rules.is_priced(priced, expr)
-  require rules.is_cheapest_step(:call(signature), expr, priced, signature.returns)
+  require rules.is_best_step(:call(signature), expr, priced, signature.returns)
   require rules.all_within(expr, priced, signature.returns, levels)
   require 0 <= position < written.size, done.size <= written.size
   require rules.attains(chosen, written[position], priced.arguments[position], parameters[position])
@@ -111,7 +111,7 @@ proof fn argument_is_within<T: Key + Copy + Owned>(
     unfold rules.has_typing_at_cost(
       written[done.size],
       parameters[done.size],
-      below.costs[parameters[done.size]],
+      below.scores[parameters[done.size]],
     )
   }
 }

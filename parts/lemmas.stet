@@ -8,34 +8,39 @@ spec fn Rules.is_priced(self, priced: Priced<T>, expr: Expr<T>) -> Bool {
     and (every at in 0..priced.arguments.size {
       @is_priced(priced.arguments[at], expr.arguments()[at])
     })
-    and @are_real(priced.costs, expr)
-    and @covers_node(priced.costs, expr, priced.arguments)
-    and every source, _ in priced.costs {
-      @covers_conversions(priced.costs, source, expr.allows_loss)
+    and @are_real(priced.scores, expr)
+    and @covers_node(priced.scores, expr, priced.arguments)
+    and every source, _ in priced.scores {
+      @covers_conversions(priced.scores, source, expr.allows_loss)
     }
 }
 
-spec fn Rules.are_real(self, costs: Map<T, Int>, expr: Expr<T>) -> Bool {
-  every target, cost in costs { @has_typing_at_cost(expr, target, cost) }
+spec fn Rules.are_real(self, scores: Map<T, Int>, expr: Expr<T>) -> Bool {
+  every target, cost in scores { @has_typing_at_cost(expr, target, cost) }
 }
 
-spec fn Rules.covers_node(self, costs: Map<T, Int>, expr: Expr<T>, arguments: [Priced<T>]) -> Bool {
+spec fn Rules.covers_node(
+  self,
+  scores: Map<T, Int>,
+  expr: Expr<T>,
+  arguments: [Priced<T>],
+) -> Bool {
   match expr.node {
-    :leaf(_, own_type) => is_at_most(costs, own_type, 0)
+    :leaf(_, own_type) => is_at_most(scores, own_type, 0)
     :call(operator, _) => every each in @signatures_of(operator) {
-      covers_call(costs, each, arguments)
+      covers_call(scores, each, arguments)
     }
   }
 }
 
 spec fn covers_call<T: Key + Copy + Owned>(
-  costs: Map<T, Int>,
+  scores: Map<T, Int>,
   signature: Signature<T>,
   arguments: [Priced<T>],
 ) -> Bool {
   if fits(signature.parameters, arguments) {
     is_at_most(
-      costs,
+      scores,
       signature.returns,
       lowest_total(signature.parameters, arguments, arguments.size),
     )
@@ -45,11 +50,11 @@ spec fn covers_call<T: Key + Copy + Owned>(
 }
 
 spec fn come_from_calls<T: Key + Copy + Owned>(
-  costs: Map<T, Int>,
+  scores: Map<T, Int>,
   signatures: [Signature<T>],
   arguments: [Priced<T>],
 ) -> Bool {
-  every target, cost in costs {
+  every target, cost in scores {
     any each in signatures {
       each.returns == target
         and fits(each.parameters, arguments)
@@ -58,15 +63,15 @@ spec fn come_from_calls<T: Key + Copy + Owned>(
   }
 }
 
-spec fn Rules.covers_conversions(self, costs: Map<T, Int>, source: T, allows_loss: Bool) -> Bool {
-  known = costs.get(source) else return true
+spec fn Rules.covers_conversions(self, scores: Map<T, Int>, source: T, allows_loss: Bool) -> Bool {
+  known = scores.get(source) else return true
   every each in @conversions_from(source) {
-    if each.is_allowed(allows_loss) { is_at_most(costs, each.to, known + each.cost) }
+    if each.is_allowed(allows_loss) { is_at_most(scores, each.to, known + each.cost) }
   }
 }
 
-spec fn is_at_most<T: Key + Copy + Owned>(costs: Map<T, Int>, target: T, limit: Int) -> Bool {
-  costs.get(target) is some(cost) and cost <= limit
+spec fn is_at_most<T: Key + Copy + Owned>(scores: Map<T, Int>, target: T, limit: Int) -> Bool {
+  scores.get(target) is some(cost) and cost <= limit
 }
 
 spec fn only_fell<T: Key + Copy + Owned>(before: Map<T, Int>, after: Map<T, Int>) -> Bool {
@@ -75,7 +80,7 @@ spec fn only_fell<T: Key + Copy + Owned>(before: Map<T, Int>, after: Map<T, Int>
 
 spec fn fits<T: Key + Copy + Owned>(parameters: [T], arguments: [Priced<T>]) -> Bool {
   parameters.size == arguments.size
-    and every at in 0..arguments.size { arguments[at].costs.has(parameters[at]) }
+    and every at in 0..arguments.size { arguments[at].scores.has(parameters[at]) }
 }
 
 // The cost of giving the first `count` arguments their parameters' types.
@@ -86,7 +91,7 @@ spec fn lowest_total<T: Key + Copy + Owned>(
 ) -> Int {
   if not (0 < count <= parameters.size and count <= arguments.size) { return 0 }
   lowest_total(parameters, arguments, count - 1)
-    + (arguments[count - 1].costs.get(parameters[count - 1]) else 0)
+    + (arguments[count - 1].scores.get(parameters[count - 1]) else 0)
 }
 
 spec fn Step.result_type(self) -> T {
@@ -98,14 +103,14 @@ spec fn Step.result_type(self) -> T {
 }
 
 // Whether the step can be taken at this node, and gives the target type at its recorded cost.
-spec fn Rules.is_cheapest_step(
+spec fn Rules.is_best_step(
   self,
   step: Step<T>,
   expr: Expr<T>,
   priced: Priced<T>,
   target: T,
 ) -> Bool {
-  lowest = priced.costs.get(target) else return false
+  lowest = priced.scores.get(target) else return false
   match step {
     :leaf(label, own_type) =>
       own_type == target and lowest == 0 and expr.node == :leaf(label, own_type)
@@ -118,7 +123,7 @@ spec fn Rules.is_cheapest_step(
     :convert(conversion) => @has_conversion(conversion)
       and conversion.to == target
       and conversion.is_allowed(expr.allows_loss)
-      and priced.costs.get(conversion.from) is some(before)
+      and priced.scores.get(conversion.from) is some(before)
       and lowest == before + conversion.cost
   }
 }
@@ -126,7 +131,7 @@ spec fn Rules.is_cheapest_step(
 // Whether the tree is a typing that costs just what was recorded for its type.
 spec fn Rules.attains(self, tree: Typed<T>, expr: Expr<T>, priced: Priced<T>, target: T) -> Bool {
   @is_typing(tree, expr, target)
-    and priced.costs.get(target) is some(lowest)
+    and priced.scores.get(target) is some(lowest)
     and tree.total_cost() == lowest
 }
 
@@ -137,7 +142,7 @@ spec fn Rules.is_alone(self, tree: Typed<T>, expr: Expr<T>, priced: Priced<T>, t
 }
 
 // No typing costs less than the pass up the tree recorded for its type.
-proof fn costs_are_lower_bounds<T: Key + Copy + Owned>(
+proof fn scores_are_lower_bounds<T: Key + Copy + Owned>(
   rules: Rules<T>,
   priced: Priced<T>,
   tree: Typed<T>,
@@ -145,13 +150,13 @@ proof fn costs_are_lower_bounds<T: Key + Copy + Owned>(
   target: T,
 ) {
   require rules.is_priced(priced, expr), rules.is_typing(tree, expr, target)
-  claim is_at_most(priced.costs, target, tree.total_cost())
+  claim is_at_most(priced.scores, target, tree.total_cost())
 
   if tree is :call(signature, arguments) {
     prove every at in 0..arguments.size {
-      is_at_most(priced.arguments[at].costs, signature.parameters[at], arguments[at].total_cost())
+      is_at_most(priced.arguments[at].scores, signature.parameters[at], arguments[at].total_cost())
     } by {
-      costs_are_lower_bounds(
+      scores_are_lower_bounds(
         rules,
         priced.arguments[at],
         arguments[at],
@@ -166,12 +171,12 @@ proof fn costs_are_lower_bounds<T: Key + Copy + Owned>(
   }
 
   if tree is :convert(conversion, inner) {
-    costs_are_lower_bounds(rules, priced, inner, expr, conversion.from)
+    scores_are_lower_bounds(rules, priced, inner, expr, conversion.from)
   }
 }
 
 // The same, for all typings at once.
-proof fn no_typing_is_cheaper<T: Key + Copy + Owned>(
+proof fn no_typing_is_better<T: Key + Copy + Owned>(
   rules: Rules<T>,
   priced: Priced<T>,
   expr: Expr<T>,
@@ -179,10 +184,12 @@ proof fn no_typing_is_cheaper<T: Key + Copy + Owned>(
   require rules.is_priced(priced, expr)
   claim every target: T {
     every tree: Typed<T> {
-      if rules.is_typing(tree, expr, target) { is_at_most(priced.costs, target, tree.total_cost()) }
+      if rules.is_typing(tree, expr, target) {
+        is_at_most(priced.scores, target, tree.total_cost())
+      }
     }
   } by {
-    costs_are_lower_bounds(rules, priced, tree, expr, target)
+    scores_are_lower_bounds(rules, priced, tree, expr, target)
   }
 }
 
@@ -194,14 +201,14 @@ proof fn totals_compare<T: Key + Copy + Owned>(
 ) {
   require 0 <= count <= trees.size, parameters.size == trees.size, priced.size == trees.size
   require every at in 0..trees.size {
-    is_at_most(priced[at].costs, parameters[at], trees[at].total_cost())
+    is_at_most(priced[at].scores, parameters[at], trees[at].total_cost())
   }
 
   claim lowest_total(parameters, priced, count) <= trees[..count].sum(tree => tree.total_cost())
   claim if lowest_total(parameters, priced, count)
       == trees[..count].sum(tree => tree.total_cost()) {
     every at in 0..count {
-      priced[at].costs.get(parameters[at]) is some(lowest) and lowest == trees[at].total_cost()
+      priced[at].scores.get(parameters[at]) is some(lowest) and lowest == trees[at].total_cost()
     }
   }
 
@@ -217,7 +224,7 @@ proof fn parts_attain<T: Key + Copy + Owned>(
   target: T,
 ) {
   require rules.is_priced(priced, expr), rules.attains(tree, expr, priced, target)
-  claim rules.is_cheapest_step(tree.top(), expr, priced, target)
+  claim rules.is_best_step(tree.top(), expr, priced, target)
   claim if tree is :convert(conversion, inner) {
     rules.attains(inner, expr, priced, conversion.from)
   }
@@ -235,9 +242,9 @@ proof fn parts_attain<T: Key + Copy + Owned>(
 
   if tree is :call(signature, arguments) {
     prove every at in 0..arguments.size {
-      is_at_most(priced.arguments[at].costs, signature.parameters[at], arguments[at].total_cost())
+      is_at_most(priced.arguments[at].scores, signature.parameters[at], arguments[at].total_cost())
     } by {
-      costs_are_lower_bounds(
+      scores_are_lower_bounds(
         rules,
         priced.arguments[at],
         arguments[at],
@@ -251,7 +258,7 @@ proof fn parts_attain<T: Key + Copy + Owned>(
   }
 
   if tree is :convert(conversion, inner) {
-    costs_are_lower_bounds(rules, priced, inner, expr, conversion.from)
+    scores_are_lower_bounds(rules, priced, inner, expr, conversion.from)
   }
 }
 
@@ -267,7 +274,7 @@ proof fn same_parts<T: Key + Copy + Owned>(
   require rules.is_priced(priced, expr), rules.attains(tree, expr, priced, target)
   require rules.attains(other, expr, priced, target)
   require every step: Step<T> {
-    if rules.is_cheapest_step(step, expr, priced, target) { step == tree.top() }
+    if rules.is_best_step(step, expr, priced, target) { step == tree.top() }
   }
 
   require if tree is :convert(conversion, inner) {
@@ -315,7 +322,7 @@ proof fn settled_at_top<T: Key + Copy + Owned>(
 ) {
   require rules.is_priced(priced, expr), rules.attains(tree, expr, priced, target)
   require every step: Step<T> {
-    if rules.is_cheapest_step(step, expr, priced, target) { step == tree.top() }
+    if rules.is_best_step(step, expr, priced, target) { step == tree.top() }
   }
 
   require match tree {
@@ -400,7 +407,7 @@ proof fn call_is_real<T: Key + Copy + Owned>(
   require expr.node is :call(operator, written)
     and operator == signature.operator
     and written.size == priced.size
-  require every at in 0..priced.size { rules.are_real(priced[at].costs, expr.arguments()[at]) }
+  require every at in 0..priced.size { rules.are_real(priced[at].scores, expr.arguments()[at]) }
   require done.size <= priced.size
   require every at in 0..done.size {
     rules.is_typing(done[at], expr.arguments()[at], signature.parameters[at])
@@ -422,7 +429,7 @@ proof fn call_is_real<T: Key + Copy + Owned>(
 
   argument = expr.arguments()[done.size]
   parameter = signature.parameters[done.size]
-  lowest = priced[done.size].costs[parameter]
+  lowest = priced[done.size].scores[parameter]
   prove every next: Typed<T> {
     if rules.is_typing(next, argument, parameter) and next.total_cost() == lowest {
       rules.has_typing_at_cost(
@@ -438,18 +445,18 @@ proof fn call_is_real<T: Key + Copy + Owned>(
   unfold rules.has_typing_at_cost(argument, parameter, lowest)
 }
 
-proof fn some_step_is_cheapest<T: Key + Copy + Owned>(
+proof fn some_step_is_best<T: Key + Copy + Owned>(
   rules: Rules<T>,
   priced: Priced<T>,
   expr: Expr<T>,
   target: T,
 ) {
-  require rules.is_priced(priced, expr), priced.costs.has(target)
-  claim any step: Step<T> { rules.is_cheapest_step(step, expr, priced, target) }
+  require rules.is_priced(priced, expr), priced.scores.has(target)
+  claim any step: Step<T> { rules.is_best_step(step, expr, priced, target) }
 
   prove every tree: Typed<T> {
     if rules.attains(tree, expr, priced, target) {
-      rules.is_cheapest_step(tree.top(), expr, priced, target)
+      rules.is_best_step(tree.top(), expr, priced, target)
     }
   } by {
     parts_attain(rules, priced, tree, expr, target)
@@ -488,7 +495,7 @@ proof fn typable_if_priced<T: Key + Copy + Owned>(
   expr: Expr<T>,
 ) {
   require rules.is_priced(priced, expr)
-  claim rules.is_typable(expr) == not priced.costs.is_empty()
+  claim rules.is_typable(expr) == not priced.scores.is_empty()
 
-  no_typing_is_cheaper(rules, priced, expr)
+  no_typing_is_better(rules, priced, expr)
 }

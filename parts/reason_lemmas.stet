@@ -1,14 +1,14 @@
-// Why the types that a reason lists, in the order of their recorded costs, are the right ones.
+// Why the types that a reason lists, in the order of their recorded scores, are the right ones.
 
 part of coerce
 
-// Whether the list has each key of `costs` once, with the cheapest first.
-spec fn are_by_cost<T: Key + Copy + Owned>(types: [T], costs: Map<T, Int>) -> Bool {
-  (every each: T { types.has(each) == costs.has(each) }) and every later in 0..types.size {
+// Whether the list has each key of `scores` once, with the cheapest first.
+spec fn are_by_cost<T: Key + Copy + Owned>(types: [T], scores: Map<T, Int>) -> Bool {
+  (every each: T { types.has(each) == scores.has(each) }) and every later in 0..types.size {
     every earlier in 0..later {
       types[earlier] != types[later]
-        and costs.get(types[later]) is some(limit)
-        and is_at_most(costs, types[earlier], limit)
+        and scores.get(types[later]) is some(limit)
+        and is_at_most(scores, types[earlier], limit)
     }
   }
 }
@@ -20,7 +20,7 @@ proof fn types_are_listed<T: Key + Copy + Owned>(
 ) {
   require rules.is_priced(priced, expr)
   claim every types: List<T> {
-    if are_by_cost(types, priced.costs) { rules.lists_types(types, expr) }
+    if are_by_cost(types, priced.scores) { rules.lists_types(types, expr) }
   } by {
     listed_by_cost(rules, priced, expr, types)
   }
@@ -34,7 +34,7 @@ proof fn arguments_types_are_listed<T: Key + Copy + Owned>(
   require rules.is_priced(priced, expr)
   claim every at in 0..priced.arguments.size {
     every types: List<T> {
-      if are_by_cost(types, priced.arguments[at].costs) {
+      if are_by_cost(types, priced.arguments[at].scores) {
         rules.lists_types(types, expr.arguments()[at])
       }
     }
@@ -49,19 +49,19 @@ proof fn listed_by_cost<T: Key + Copy + Owned>(
   expr: Expr<T>,
   types: [T],
 ) {
-  require rules.is_priced(priced, expr), are_by_cost(types, priced.costs)
+  require rules.is_priced(priced, expr), are_by_cost(types, priced.scores)
   claim rules.lists_types(types, expr)
 
-  no_typing_is_cheaper(rules, priced, expr)
+  no_typing_is_better(rules, priced, expr)
   prove every each in types {
     any tree: Typed<T> { rules.is_typing(tree, expr, each) }
   } by {
-    unfold rules.has_typing_at_cost(expr, each, priced.costs[each])
+    unfold rules.has_typing_at_cost(expr, each, priced.scores[each])
   }
 
   prove every later in 0..types.size {
     every earlier in 0..later { rules.costs_no_more(expr, types[earlier], types[later]) }
   } by {
-    unfold rules.has_typing_at_cost(expr, types[earlier], priced.costs[types[earlier]])
+    unfold rules.has_typing_at_cost(expr, types[earlier], priced.scores[types[earlier]])
   }
 }

@@ -54,7 +54,7 @@ fn Rules.find_rival(
   proof parts_attain(self, priced, tree, expr, target)
   proof parts_are_within(self, priced, expr, tree.top(), levels)
   taken = tree.top()
-  steps = @cheapest_steps(expr, priced, tree.result_type())
+  steps = @best_steps(expr, priced, tree.result_type())
   if steps.first_where(step => step != taken) is some(other) {
     return Rival { tree: @build(expr, priced, other, levels), path_up: [] }
   }

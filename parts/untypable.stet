@@ -94,7 +94,7 @@ fn Rules.survey(self, expr: Expr<T>, priced: Priced<T>) -> Survey<T> {
   }
 
   proof typable_if_priced(self, priced, expr)
-  if smallest is none and priced.costs.is_empty() {
+  if smallest is none and priced.scores.is_empty() {
     smallest = Culprit { expr, priced, size, path_up: [] }
   }
 
@@ -102,7 +102,7 @@ fn Rules.survey(self, expr: Expr<T>, priced: Priced<T>) -> Survey<T> {
 }
 
 fn Priced.types(self) -> List<T> {
-  claim are_by_cost(result, @costs)
+  claim are_by_cost(result, @scores)
 
-  @costs.entry_list().sorted_by(entry => entry.value).map(entry => entry.key)
+  @scores.entry_list().sorted_by(entry => entry.value).map(entry => entry.key)
 }
