@@ -20,8 +20,8 @@ pub type Outcome<T: Key + Copy + Owned> =
   | ambiguous(Ambiguity<T>)
   | untypable(Untypable<T>)
 
-// Gives the expression the wanted type, at the lowest total cost of conversions. A conversion that
-// has to be inserted counts toward the limit on levels.
+// Gives the expression the wanted type, at the lowest total cost of conversions, and then the
+// lowest total rank. A conversion that has to be inserted counts toward the limit on levels.
 pub fn Rules.resolve(self, expr: Expr<T>, wanted: T, level_limit: Int = max_levels) -> Outcome<T>
     fails TooDeep {
   claim terminates
@@ -29,15 +29,15 @@ pub fn Rules.resolve(self, expr: Expr<T>, wanted: T, level_limit: Int = max_leve
   claim if succeeds and result is :typed(tree) {
     @is_cheapest(tree, expr, wanted) and every other: Typed<T> {
       if @is_typing(other, expr, wanted) and other != tree {
-        other.total_cost() > tree.total_cost()
+        other.total_cost() > tree.total_cost() or other.total_rank() > tree.total_rank()
       }
     }
   }
 
   claim if succeeds and result is :ambiguous(tie) {
     tie.first != tie.second
-      and @is_cheapest(tie.first, expr, wanted)
-      and @is_cheapest(tie.second, expr, wanted)
+      and @is_best(tie.first, expr, wanted)
+      and @is_best(tie.second, expr, wanted)
   }
 
   // The path leads to where the two differ, and there's no tie before it.
@@ -45,7 +45,7 @@ pub fn Rules.resolve(self, expr: Expr<T>, wanted: T, level_limit: Int = max_leve
     expr.leads_to(tie.path, tie.subtree)
       and tie.first.differs_at(tie.second, tie.path)
       and every other: Typed<T> {
-        if @is_cheapest(other, expr, wanted) { tie.first.agrees_before(other, tie.path) }
+        if @is_best(other, expr, wanted) { tie.first.agrees_before(other, tie.path) }
       }
   }
 
@@ -59,10 +59,10 @@ pub fn Rules.resolve(self, expr: Expr<T>, wanted: T, level_limit: Int = max_leve
       and @is_clear_left_of(expr, found.path, found.subtree.node_count())
   }
 
-  // It only fails if the expression or one of its cheapest typings is too deep.
+  // It only fails if the expression or one of its best typings is too deep.
   claim if fails and expr.is_within(level_limit) {
     any tree: Typed<T> {
-      @is_cheapest(tree, expr, wanted) and not tree.is_within(level_limit)
+      @is_best(tree, expr, wanted) and not tree.is_within(level_limit)
     }
   }
 
@@ -106,5 +106,5 @@ pub fn Rules.costs(self, expr: Expr<T>, level_limit: Int = max_levels) -> Map<T,
 
   priced = @price(expr, level_limit)
   proof no_typing_is_better(self, priced, expr)
-  priced.scores
+  Map.of(priced.scores.entry_list(), entry => (entry.key, entry.value.0))
 }

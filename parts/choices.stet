@@ -13,7 +13,7 @@ fn Typed.top(self) -> Step<T> {
   }
 }
 
-// Every step that can be at the top of a cheapest way to give a node the target type.
+// Every step that can be at the top of a best way to give a node the target type.
 fn Rules.best_steps(self, expr: Expr<T>, priced: Priced<T>, target: T) -> List<Step<T>> {
   claim every step: Step<T> {
     result.has(step) == @is_best_step(step, expr, priced, target)
@@ -23,7 +23,7 @@ fn Rules.best_steps(self, expr: Expr<T>, priced: Priced<T>, target: T) -> List<S
   lowest = priced.scores.get(target) else return steps
 
   match expr.node {
-    :leaf(label, own_type) => if own_type == target and lowest == 0 {
+    :leaf(label, own_type) => if own_type == target and lowest == (0, 0) {
       steps.push(:leaf(label, own_type))
     }
     :call(operator, _) => for at, signature in @signatures_of(operator) {
@@ -34,8 +34,7 @@ fn Rules.best_steps(self, expr: Expr<T>, priced: Priced<T>, target: T) -> List<S
             and @is_best_step(step, expr, priced, target))
       }
 
-      if signature.returns == target
-          and arguments_score(signature.parameters, priced.arguments) == lowest {
+      if signature.returns == target and signature.score(priced.arguments) == lowest {
         steps.push(:call(signature))
       }
     }
@@ -51,7 +50,7 @@ fn Rules.best_steps(self, expr: Expr<T>, priced: Priced<T>, target: T) -> List<S
 
     if conversion.is_allowed(expr.allows_loss)
         and priced.scores.get(conversion.from) is some(before)
-        and add(before, conversion.cost) == lowest {
+        and add_scores(before, conversion.score()) == lowest {
       steps.push(:convert(conversion))
     }
   }
@@ -67,10 +66,10 @@ fn Rules.best_step(self, expr: Expr<T>, priced: Priced<T>, target: T) -> Step<T>
 
   // No claim needs this step, but it shows that the panic below can't happen.
   prove not steps.is_empty() by { some_step_is_best(self, priced, expr, target) }
-  steps.pop() else panic("a type that has a cost was reached by some step")
+  steps.pop() else panic("a type that has a score was reached by some step")
 }
 
-// Builds a cheapest typed tree that has the step at its top. It may be for a place inside a larger
+// Builds a best typed tree that has the step at its top. It may be for a place inside a larger
 // tree, so the caller says how many levels are left for it.
 fn Rules.build(self, expr: Expr<T>, priced: Priced<T>, take step: Step<T>, levels: Int) -> Typed<T>
     fails TooDeep {
@@ -92,8 +91,7 @@ fn Rules.build(self, expr: Expr<T>, priced: Priced<T>, take step: Step<T>, level
       var arguments = List<Typed<T>>()
       for at, argument in expr.arguments() {
         invariant arguments.size == at
-        invariant arguments.sum(done => done.total_cost())
-          == lowest_total(signature.parameters, priced.arguments, at)
+        invariant total_score(arguments) == lowest_total(signature.parameters, priced.arguments, at)
 
         below = @best_step(argument, priced.arguments[at], signature.parameters[at])
 

@@ -1,9 +1,13 @@
-// The pass up the tree, which works out the lowest cost of every type at every node.
+// The pass up the tree, which works out the lowest score of every type at every node.
 
 part of coerce
 
+// A total cost and a total rank. Tuples compare in order, so the rank only decides between equal
+// costs.
+type Score = (Int, Int)
+
 // Mirrors an expression. A type that the node can't be given is missing from its scores.
-type Priced<T: Key + Copy + Owned> { scores: Map<T, Int>, arguments: List<Priced<T>> }
+type Priced<T: Key + Copy + Owned> { scores: Map<T, Score>, arguments: List<Priced<T>> }
 
 fn Rules.price(self, expr: Expr<T>, levels: Int) -> Priced<T> fails TooDeep {
   claim succeeds == expr.is_within(levels)
@@ -11,11 +15,11 @@ fn Rules.price(self, expr: Expr<T>, levels: Int) -> Priced<T> fails TooDeep {
 
   if levels <= 0 { fail TooDeep {} }
 
-  var scores = Map<T, Int>(), arguments = List<Priced<T>>()
+  var scores = Map<T, Score>(), arguments = List<Priced<T>>()
   match expr.node {
     :leaf(_, own_type) => {
       proof leaf_is_real(self, expr)
-      scores[own_type] = 0
+      scores[own_type] = (0, 0)
     }
     :call(operator, written) => {
       for at, argument in written {
@@ -26,11 +30,7 @@ fn Rules.price(self, expr: Expr<T>, levels: Int) -> Priced<T> fails TooDeep {
 
       prove every each in @signatures_of(operator) {
         if fits(each.parameters, arguments) {
-          @has_typing_at_cost(
-            expr,
-            each.returns,
-            lowest_total(each.parameters, arguments, arguments.size),
-          )
+          @has_typing_at_score(expr, each.returns, lowest_call(each, arguments))
         }
       } by {
         call_is_real(self, expr, each, arguments, [])
@@ -44,57 +44,63 @@ fn Rules.price(self, expr: Expr<T>, levels: Int) -> Priced<T> fails TooDeep {
   Priced { scores, arguments }
 }
 
-// The lowest cost of each type that a call can return, before its result is converted.
+// The lowest score of each type that a call can return, before its result is converted.
 fn call_scores<T: Key + Copy + Owned>(
   signatures: [Signature<T>],
   arguments: [Priced<T>],
-) -> Map<T, Int> {
+) -> Map<T, Score> {
   claim every each in signatures { covers_call(result, each, arguments) }
   claim come_from_calls(result, signatures, arguments)
 
-  var scores = Map<T, Int>()
+  var scores = Map<T, Score>()
   for signature in signatures {
-    cost = arguments_score(signature.parameters, arguments) else continue
-    if improves(scores, signature.returns, cost) { scores[signature.returns] = cost }
+    score = signature.score(arguments) else continue
+    if improves(scores, signature.returns, score) { scores[signature.returns] = score }
   }
 
   scores
 }
 
-// The lowest cost of giving each argument its parameter's type, or none if that can't be done.
-fn arguments_score<T: Key + Copy + Owned>(parameters: [T], arguments: [Priced<T>]) -> Int? {
-  claim (result is not none) == fits(parameters, arguments)
-  claim if result is some(total) { total == lowest_total(parameters, arguments, arguments.size) }
+// The lowest score of a call with this signature, or none if the arguments don't fit it.
+fn Signature.score(self, arguments: [Priced<T>]) -> Score? {
+  claim (result is not none) == fits(@parameters, arguments)
+  claim if result is some(total) { total == lowest_call(self, arguments) }
 
-  if parameters.size != arguments.size { return none }
+  if @parameters.size != arguments.size { return none }
 
-  var total = 0
-  for at, parameter in parameters { total = add(total, try arguments[at].scores.get(parameter)) }
+  var total: Score = (0, 0)
+  for at, parameter in @parameters {
+    invariant total == lowest_total(@parameters, arguments, at)
 
-  total
+    total = add_scores(total, try arguments[at].scores.get(parameter))
+  }
+
+  add_scores(total, (0, @rank))
 }
 
-// A type whose conversions haven't been followed since it was reached at this cost.
-type Reached<T: Key + Copy + Owned> { source: T, cost: Int }
+fn Conversion.score(self) -> Score { (@cost, @rank) }
+
+// A type whose conversions haven't been followed since it was reached at this score.
+type Reached<T: Key + Copy + Owned> { source: T, score: Score }
 
 // Follows chains of conversions from the types in `scores`, by Dijkstra's algorithm.
-fn Rules.add_conversions(self, edit scores: Map<T, Int>, expr: Expr<T>) {
+fn Rules.add_conversions(self, edit scores: Map<T, Score>, expr: Expr<T>) {
   proved require @are_real(scores, expr)
   claim only_fell(old scores, scores) and @are_real(scores, expr)
   claim every source, _ in scores { @covers_conversions(scores, source, expr.allows_loss) }
   claim terminates
 
   var waiting = Heap<Reached<T>>()
-  for source, cost in scores {
+  for source, score in scores {
     invariant is_heap(waiting.items(), is_better)
     invariant every each, known in scores {
-      _rest.has(each) or waiting.items().has(Reached { source: each, cost: known })
+      _rest.has(each) or waiting.items().has(Reached { source: each, score: known })
     }
 
-    waiting.push(Reached { source, cost }, is_better)
+    waiting.push(Reached { source, score }, is_better)
   }
 
-  // The cheapest type goes first, so its cost is final. That keeps this fast where many routes lead
+  // The best type goes first, so its score is final. That keeps this fast where many routes lead
   // to one type.
   spec var unfollowed = SpecMap.of(@by_source)
   while waiting.pop(is_better) is some(reached) {
@@ -104,51 +110,51 @@ fn Rules.add_conversions(self, edit scores: Map<T, Int>, expr: Expr<T>) {
       unfollowed.has(source)
         or @covers_conversions(scores, source, expr.allows_loss)
           and scores.has(source)
-          and every each in waiting.items() { is_at_most(scores, source, each.cost) }
+          and every each in waiting.items() { is_at_most(scores, source, each.score) }
     }
 
     invariant only_fell(old scores, scores) and @are_real(scores, expr)
-    invariant every source, cost in scores {
-      waiting.items().has(Reached { source, cost })
+    invariant every source, score in scores {
+      waiting.items().has(Reached { source, score })
         or @covers_conversions(scores, source, expr.allows_loss)
     }
 
-    // The type has been reached more cheaply since this entry was added.
-    if scores.get(reached.source) != reached.cost { continue }
+    // The type has been reached at a lower score since this entry was added.
+    if scores.get(reached.source) != reached.score { continue }
 
     spec left = waiting.size
     ways_out = @conversions_from(reached.source)
     for at, conversion in ways_out {
       invariant is_heap(waiting.items(), is_better)
-      invariant every each in waiting.items() { reached.cost <= each.cost }
+      invariant every each in waiting.items() { reached.score <= each.score }
       invariant unfollowed.has(reached.source) or waiting.size == left
       invariant every source, _ in @by_source {
         unfollowed.has(source)
           or @covers_conversions(scores, source, expr.allows_loss)
-            and is_at_most(scores, source, reached.cost)
+            and is_at_most(scores, source, reached.score)
       }
 
       invariant only_fell(old scores, scores) and @are_real(scores, expr)
-      invariant scores.get(reached.source) == reached.cost
+      invariant scores.get(reached.source) == reached.score
       invariant every done in 0..at {
         if ways_out[done].is_allowed(expr.allows_loss) {
-          is_at_most(scores, ways_out[done].to, reached.cost + ways_out[done].cost)
+          is_at_most(scores, ways_out[done].to, plus(reached.score, ways_out[done].score()))
         }
       }
 
-      invariant every source, cost in scores {
+      invariant every source, score in scores {
         source == reached.source
-          or waiting.items().has(Reached { source, cost })
+          or waiting.items().has(Reached { source, score })
           or @covers_conversions(scores, source, expr.allows_loss)
       }
 
-      cost = add(reached.cost, conversion.cost)
-      if conversion.is_allowed(expr.allows_loss) and improves(scores, conversion.to, cost) {
-        // A type only lowers another's cost the first time that it's followed.
+      score = add_scores(reached.score, conversion.score())
+      if conversion.is_allowed(expr.allows_loss) and improves(scores, conversion.to, score) {
+        // A type only lowers another's score the first time that it's followed.
         prove unfollowed.has(reached.source)
-        proof conversion_is_real(self, expr, conversion, reached.cost)
-        scores[conversion.to] = cost
-        waiting.push(Reached { source: conversion.to, cost }, is_better)
+        proof conversion_is_real(self, expr, conversion, reached.score)
+        scores[conversion.to] = score
+        waiting.push(Reached { source: conversion.to, score }, is_better)
       }
     }
 
@@ -158,13 +164,15 @@ fn Rules.add_conversions(self, edit scores: Map<T, Int>, expr: Expr<T>) {
 
 fn Conversion.is_allowed(self, allows_loss: Bool) -> Bool { allows_loss or not @is_lossy }
 
-fn improves<T: Key + Copy + Owned>(scores: Map<T, Int>, target: T, cost: Int) -> Bool {
+fn improves<T: Key + Copy + Owned>(scores: Map<T, Score>, target: T, score: Score) -> Bool {
   known = scores.get(target) else return true
-  cost < known
+  score < known
 }
 
-fn is_better<T: Key + Copy + Owned>(a: Reached<T>, b: Reached<T>) -> Bool { a.cost < b.cost }
+fn is_better<T: Key + Copy + Owned>(a: Reached<T>, b: Reached<T>) -> Bool { a.score < b.score }
 
-// Adds costs or sizes. It's a function so that the claims on panics can allow just this overflow,
-// which takes a tree of more than two billion nodes and conversions.
+fn add_scores(a: Score, b: Score) -> Score { (add(a.0, b.0), add(a.1, b.1)) }
+
+// Adds costs, ranks or sizes. It's a function so that the claims on panics can allow just this
+// overflow, which takes a tree of more than two billion nodes and conversions.
 fn add(a: Int, b: Int) -> Int { a + b }

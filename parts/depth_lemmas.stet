@@ -1,15 +1,15 @@
-// Why the pass down the tree only runs out of levels if a cheapest typing is too deep.
+// Why the pass down the tree only runs out of levels if a best typing is too deep.
 
 part of coerce
 
-// Whether each cheapest way to give the node the target type has at most this many levels.
+// Whether each best way to give the node the target type has at most this many levels.
 spec fn Rules.all_within(self, expr: Expr<T>, priced: Priced<T>, target: T, levels: Int) -> Bool {
   every tree: Typed<T> {
     if @attains(tree, expr, priced, target) { tree.is_within(levels) }
   }
 }
 
-// Any cheapest typing can go below a cheapest step, so those have to fit in one level less.
+// Any best typing can go below a best step, so those have to fit in one level less.
 proof fn parts_are_within<T: Key + Copy + Owned>(
   rules: Rules<T>,
   priced: Priced<T>,
@@ -66,7 +66,7 @@ proof fn parts_are_within<T: Key + Copy + Owned>(
   }
 }
 
-// Extends cheapest typings of a call's first few arguments to one of the whole call, which has
+// Extends best typings of a call's first few arguments to one of the whole call, which has
 // `chosen` at `position`.
 proof fn argument_is_within<T: Key + Copy + Owned>(
   rules: Rules<T>,
@@ -88,8 +88,7 @@ proof fn argument_is_within<T: Key + Copy + Owned>(
   require rules.attains(chosen, written[position], priced.arguments[position], parameters[position])
   require if position < done.size { done[position] == chosen }
   require every at in 0..done.size { rules.is_typing(done[at], written[at], parameters[at]) }
-  require done.sum(tree => tree.total_cost())
-    == lowest_total(parameters, priced.arguments, done.size)
+  require total_score(done) == lowest_total(parameters, priced.arguments, done.size)
   decreases written.size - done.size
 
   claim chosen.is_within(levels - 1)
@@ -108,7 +107,7 @@ proof fn argument_is_within<T: Key + Copy + Owned>(
       argument_is_within(rules, priced, expr, signature, levels, position, chosen, done + [next])
     }
 
-    unfold rules.has_typing_at_cost(
+    unfold rules.has_typing_at_score(
       written[done.size],
       parameters[done.size],
       below.scores[parameters[done.size]],

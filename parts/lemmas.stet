@@ -2,7 +2,20 @@
 
 part of coerce
 
-// At every node, each cost is that of some typing, and no single step could lower it.
+spec fn Typed.score(self) -> Score { (@total_cost(), @total_rank()) }
+
+spec fn total_score<T: Key + Copy + Owned>(trees: [Typed<T>]) -> Score {
+  (trees.sum(tree => tree.total_cost()), trees.sum(tree => tree.total_rank()))
+}
+
+spec fn plus(a: Score, b: Score) -> Score { (a.0 + b.0, a.1 + b.1) }
+
+spec fn Rules.has_typing_at_score(self, expr: Expr<T>, wanted: T, score: Score) -> Bool {
+  opaque
+  any tree: Typed<T> { @is_typing(tree, expr, wanted) and tree.score() == score }
+}
+
+// At every node, each score is that of some typing, and no single step could lower it.
 spec fn Rules.is_priced(self, priced: Priced<T>, expr: Expr<T>) -> Bool {
   priced.arguments.size == expr.arguments().size
     and (every at in 0..priced.arguments.size {
@@ -15,18 +28,18 @@ spec fn Rules.is_priced(self, priced: Priced<T>, expr: Expr<T>) -> Bool {
     }
 }
 
-spec fn Rules.are_real(self, scores: Map<T, Int>, expr: Expr<T>) -> Bool {
-  every target, cost in scores { @has_typing_at_cost(expr, target, cost) }
+spec fn Rules.are_real(self, scores: Map<T, Score>, expr: Expr<T>) -> Bool {
+  every target, score in scores { @has_typing_at_score(expr, target, score) }
 }
 
 spec fn Rules.covers_node(
   self,
-  scores: Map<T, Int>,
+  scores: Map<T, Score>,
   expr: Expr<T>,
   arguments: [Priced<T>],
 ) -> Bool {
   match expr.node {
-    :leaf(_, own_type) => is_at_most(scores, own_type, 0)
+    :leaf(_, own_type) => is_at_most(scores, own_type, (0, 0))
     :call(operator, _) => every each in @signatures_of(operator) {
       covers_call(scores, each, arguments)
     }
@@ -34,48 +47,49 @@ spec fn Rules.covers_node(
 }
 
 spec fn covers_call<T: Key + Copy + Owned>(
-  scores: Map<T, Int>,
+  scores: Map<T, Score>,
   signature: Signature<T>,
   arguments: [Priced<T>],
 ) -> Bool {
   if fits(signature.parameters, arguments) {
-    is_at_most(
-      scores,
-      signature.returns,
-      lowest_total(signature.parameters, arguments, arguments.size),
-    )
+    is_at_most(scores, signature.returns, lowest_call(signature, arguments))
   } else {
     true
   }
 }
 
 spec fn come_from_calls<T: Key + Copy + Owned>(
-  scores: Map<T, Int>,
+  scores: Map<T, Score>,
   signatures: [Signature<T>],
   arguments: [Priced<T>],
 ) -> Bool {
-  every target, cost in scores {
+  every target, score in scores {
     any each in signatures {
       each.returns == target
         and fits(each.parameters, arguments)
-        and cost == lowest_total(each.parameters, arguments, arguments.size)
+        and score == lowest_call(each, arguments)
     }
   }
 }
 
-spec fn Rules.covers_conversions(self, scores: Map<T, Int>, source: T, allows_loss: Bool) -> Bool {
+spec fn Rules.covers_conversions(
+  self,
+  scores: Map<T, Score>,
+  source: T,
+  allows_loss: Bool,
+) -> Bool {
   known = scores.get(source) else return true
   every each in @conversions_from(source) {
-    if each.is_allowed(allows_loss) { is_at_most(scores, each.to, known + each.cost) }
+    if each.is_allowed(allows_loss) { is_at_most(scores, each.to, plus(known, each.score())) }
   }
 }
 
-spec fn is_at_most<T: Key + Copy + Owned>(scores: Map<T, Int>, target: T, limit: Int) -> Bool {
-  scores.get(target) is some(cost) and cost <= limit
+spec fn is_at_most<T: Key + Copy + Owned>(scores: Map<T, Score>, target: T, limit: Score) -> Bool {
+  scores.get(target) is some(score) and score <= limit
 }
 
-spec fn only_fell<T: Key + Copy + Owned>(before: Map<T, Int>, after: Map<T, Int>) -> Bool {
-  every target, cost in before { is_at_most(after, target, cost) }
+spec fn only_fell<T: Key + Copy + Owned>(before: Map<T, Score>, after: Map<T, Score>) -> Bool {
+  every target, score in before { is_at_most(after, target, score) }
 }
 
 spec fn fits<T: Key + Copy + Owned>(parameters: [T], arguments: [Priced<T>]) -> Bool {
@@ -83,15 +97,24 @@ spec fn fits<T: Key + Copy + Owned>(parameters: [T], arguments: [Priced<T>]) -> 
     and every at in 0..arguments.size { arguments[at].scores.has(parameters[at]) }
 }
 
-// The cost of giving the first `count` arguments their parameters' types.
+// The score of giving the first `count` arguments their parameters' types.
 spec fn lowest_total<T: Key + Copy + Owned>(
   parameters: [T],
   arguments: [Priced<T>],
   count: Int,
-) -> Int {
-  if not (0 < count <= parameters.size and count <= arguments.size) { return 0 }
-  lowest_total(parameters, arguments, count - 1)
-    + (arguments[count - 1].scores.get(parameters[count - 1]) else 0)
+) -> Score {
+  if not (0 < count <= parameters.size and count <= arguments.size) { return (0, 0) }
+  plus(
+    lowest_total(parameters, arguments, count - 1),
+    arguments[count - 1].scores.get(parameters[count - 1]) else (0, 0),
+  )
+}
+
+spec fn lowest_call<T: Key + Copy + Owned>(
+  signature: Signature<T>,
+  arguments: [Priced<T>],
+) -> Score {
+  plus(lowest_total(signature.parameters, arguments, arguments.size), (0, signature.rank))
 }
 
 spec fn Step.result_type(self) -> T {
@@ -102,7 +125,7 @@ spec fn Step.result_type(self) -> T {
   }
 }
 
-// Whether the step can be taken at this node, and gives the target type at its recorded cost.
+// Whether the step can be taken at this node, and gives the target type at its recorded score.
 spec fn Rules.is_best_step(
   self,
   step: Step<T>,
@@ -113,26 +136,26 @@ spec fn Rules.is_best_step(
   lowest = priced.scores.get(target) else return false
   match step {
     :leaf(label, own_type) =>
-      own_type == target and lowest == 0 and expr.node == :leaf(label, own_type)
+      own_type == target and lowest == (0, 0) and expr.node == :leaf(label, own_type)
     :call(signature) => @has_signature(signature)
       and signature.returns == target
       and expr.node is :call(operator, _)
       and signature.operator == operator
       and fits(signature.parameters, priced.arguments)
-      and lowest == lowest_total(signature.parameters, priced.arguments, priced.arguments.size)
+      and lowest == lowest_call(signature, priced.arguments)
     :convert(conversion) => @has_conversion(conversion)
       and conversion.to == target
       and conversion.is_allowed(expr.allows_loss)
       and priced.scores.get(conversion.from) is some(before)
-      and lowest == before + conversion.cost
+      and lowest == plus(before, conversion.score())
   }
 }
 
-// Whether the tree is a typing that costs just what was recorded for its type.
+// Whether the tree is a typing that scores just what was recorded for its type.
 spec fn Rules.attains(self, tree: Typed<T>, expr: Expr<T>, priced: Priced<T>, target: T) -> Bool {
   @is_typing(tree, expr, target)
     and priced.scores.get(target) is some(lowest)
-    and tree.total_cost() == lowest
+    and tree.score() == lowest
 }
 
 spec fn Rules.is_alone(self, tree: Typed<T>, expr: Expr<T>, priced: Priced<T>, target: T) -> Bool {
@@ -141,7 +164,7 @@ spec fn Rules.is_alone(self, tree: Typed<T>, expr: Expr<T>, priced: Priced<T>, t
   }
 }
 
-// No typing costs less than the pass up the tree recorded for its type.
+// No typing scores less than the pass up the tree recorded for its type.
 proof fn scores_are_lower_bounds<T: Key + Copy + Owned>(
   rules: Rules<T>,
   priced: Priced<T>,
@@ -150,11 +173,11 @@ proof fn scores_are_lower_bounds<T: Key + Copy + Owned>(
   target: T,
 ) {
   require rules.is_priced(priced, expr), rules.is_typing(tree, expr, target)
-  claim is_at_most(priced.scores, target, tree.total_cost())
+  claim is_at_most(priced.scores, target, tree.score())
 
   if tree is :call(signature, arguments) {
     prove every at in 0..arguments.size {
-      is_at_most(priced.arguments[at].scores, signature.parameters[at], arguments[at].total_cost())
+      is_at_most(priced.arguments[at].scores, signature.parameters[at], arguments[at].score())
     } by {
       scores_are_lower_bounds(
         rules,
@@ -165,7 +188,7 @@ proof fn scores_are_lower_bounds<T: Key + Copy + Owned>(
       )
     }
 
-    // Each argument costs at least what was recorded for it, so their total does too.
+    // Each argument scores at least what was recorded for it, so their total does too.
     totals_compare(signature.parameters, priced.arguments, arguments, arguments.size)
     prove arguments[..arguments.size] == arguments
   }
@@ -184,9 +207,7 @@ proof fn no_typing_is_better<T: Key + Copy + Owned>(
   require rules.is_priced(priced, expr)
   claim every target: T {
     every tree: Typed<T> {
-      if rules.is_typing(tree, expr, target) {
-        is_at_most(priced.scores, target, tree.total_cost())
-      }
+      if rules.is_typing(tree, expr, target) { is_at_most(priced.scores, target, tree.score()) }
     }
   } by {
     scores_are_lower_bounds(rules, priced, tree, expr, target)
@@ -201,21 +222,20 @@ proof fn totals_compare<T: Key + Copy + Owned>(
 ) {
   require 0 <= count <= trees.size, parameters.size == trees.size, priced.size == trees.size
   require every at in 0..trees.size {
-    is_at_most(priced[at].scores, parameters[at], trees[at].total_cost())
+    is_at_most(priced[at].scores, parameters[at], trees[at].score())
   }
 
-  claim lowest_total(parameters, priced, count) <= trees[..count].sum(tree => tree.total_cost())
-  claim if lowest_total(parameters, priced, count)
-      == trees[..count].sum(tree => tree.total_cost()) {
+  claim lowest_total(parameters, priced, count) <= total_score(trees[..count])
+  claim if lowest_total(parameters, priced, count) == total_score(trees[..count]) {
     every at in 0..count {
-      priced[at].scores.get(parameters[at]) is some(lowest) and lowest == trees[at].total_cost()
+      priced[at].scores.get(parameters[at]) is some(lowest) and lowest == trees[at].score()
     }
   }
 
   if count > 0 { totals_compare(parameters, priced, trees, count - 1) }
 }
 
-// A cheapest typing is a cheapest step on top of cheapest typings.
+// A best typing is a best step on top of best typings.
 proof fn parts_attain<T: Key + Copy + Owned>(
   rules: Rules<T>,
   priced: Priced<T>,
@@ -242,7 +262,7 @@ proof fn parts_attain<T: Key + Copy + Owned>(
 
   if tree is :call(signature, arguments) {
     prove every at in 0..arguments.size {
-      is_at_most(priced.arguments[at].scores, signature.parameters[at], arguments[at].total_cost())
+      is_at_most(priced.arguments[at].scores, signature.parameters[at], arguments[at].score())
     } by {
       scores_are_lower_bounds(
         rules,
@@ -262,7 +282,7 @@ proof fn parts_attain<T: Key + Copy + Owned>(
   }
 }
 
-// If a tree's top is the only cheapest step, and its parts have no rivals, then it has none.
+// If a tree's top is the only best step, and its parts have no rivals, then it has none.
 proof fn same_parts<T: Key + Copy + Owned>(
   rules: Rules<T>,
   priced: Priced<T>,
@@ -297,7 +317,7 @@ proof fn same_parts<T: Key + Copy + Owned>(
   parts_attain(rules, priced, other, expr, target)
 }
 
-// Whether all cheapest typings are the same as the tree, up to the node that the path leads to.
+// Whether all best typings are the same as the tree, up to the node that the path leads to.
 spec fn Rules.is_settled_before(
   self,
   tree: Typed<T>,
@@ -311,7 +331,7 @@ spec fn Rules.is_settled_before(
   }
 }
 
-// If a tree's top is the only cheapest step, its first tie is the first one in its parts.
+// If a tree's top is the only best step, its first tie is the first one in its parts.
 proof fn settled_at_top<T: Key + Copy + Owned>(
   rules: Rules<T>,
   priced: Priced<T>,
@@ -362,40 +382,40 @@ spec fn Expr.has_path(self, path: [Size]) -> Bool {
   @node is :call(_, arguments) and at < arguments.size and arguments[at].has_path(path[1..])
 }
 
-// The next four lemmas show that each cost that's recorded is that of some typing.
+// The next four lemmas show that each score that's recorded is that of some typing.
 proof fn leaf_is_real<T: Key + Copy + Owned>(rules: Rules<T>, expr: Expr<T>) {
-  claim if expr.node is :leaf(_, own_type) { rules.has_typing_at_cost(expr, own_type, 0) }
+  claim if expr.node is :leaf(_, own_type) { rules.has_typing_at_score(expr, own_type, (0, 0)) }
 
   if expr.node is :leaf(label, own_type) { witness(rules, :leaf(label, own_type), expr, own_type) }
 }
 
 proof fn witness<T: Key + Copy + Owned>(rules: Rules<T>, tree: Typed<T>, expr: Expr<T>, target: T) {
   require rules.is_typing(tree, expr, target)
-  claim rules.has_typing_at_cost(expr, target, tree.total_cost())
+  claim rules.has_typing_at_score(expr, target, tree.score())
 }
 
 proof fn conversion_is_real<T: Key + Copy + Owned>(
   rules: Rules<T>,
   expr: Expr<T>,
   conversion: Conversion<T>,
-  before: Int,
+  before: Score,
 ) {
   require rules.has_conversion(conversion), conversion.is_allowed(expr.allows_loss)
-  require rules.has_typing_at_cost(expr, conversion.from, before)
-  claim rules.has_typing_at_cost(expr, conversion.to, before + conversion.cost)
+  require rules.has_typing_at_score(expr, conversion.from, before)
+  claim rules.has_typing_at_score(expr, conversion.to, plus(before, conversion.score()))
 
   prove every inner: Typed<T> {
-    if rules.is_typing(inner, expr, conversion.from) and inner.total_cost() == before {
-      rules.has_typing_at_cost(expr, conversion.to, before + conversion.cost)
+    if rules.is_typing(inner, expr, conversion.from) and inner.score() == before {
+      rules.has_typing_at_score(expr, conversion.to, plus(before, conversion.score()))
     }
   } by {
     witness(rules, :convert(conversion, inner), expr, conversion.to)
   }
 
-  unfold rules.has_typing_at_cost(expr, conversion.from, before)
+  unfold rules.has_typing_at_score(expr, conversion.from, before)
 }
 
-// Extends cheapest typings of a call's first few arguments to one of the whole call.
+// Extends best typings of a call's first few arguments to one of the whole call.
 proof fn call_is_real<T: Key + Copy + Owned>(
   rules: Rules<T>,
   expr: Expr<T>,
@@ -413,14 +433,9 @@ proof fn call_is_real<T: Key + Copy + Owned>(
     rules.is_typing(done[at], expr.arguments()[at], signature.parameters[at])
   }
 
-  require done.sum(tree => tree.total_cost())
-    == lowest_total(signature.parameters, priced, done.size)
+  require total_score(done) == lowest_total(signature.parameters, priced, done.size)
   decreases priced.size - done.size
-  claim rules.has_typing_at_cost(
-    expr,
-    signature.returns,
-    lowest_total(signature.parameters, priced, priced.size),
-  )
+  claim rules.has_typing_at_score(expr, signature.returns, lowest_call(signature, priced))
 
   if done.size == priced.size {
     witness(rules, :call(signature, done), expr, signature.returns)
@@ -431,18 +446,14 @@ proof fn call_is_real<T: Key + Copy + Owned>(
   parameter = signature.parameters[done.size]
   lowest = priced[done.size].scores[parameter]
   prove every next: Typed<T> {
-    if rules.is_typing(next, argument, parameter) and next.total_cost() == lowest {
-      rules.has_typing_at_cost(
-        expr,
-        signature.returns,
-        lowest_total(signature.parameters, priced, priced.size),
-      )
+    if rules.is_typing(next, argument, parameter) and next.score() == lowest {
+      rules.has_typing_at_score(expr, signature.returns, lowest_call(signature, priced))
     }
   } by {
     call_is_real(rules, expr, signature, priced, done + [next])
   }
 
-  unfold rules.has_typing_at_cost(argument, parameter, lowest)
+  unfold rules.has_typing_at_score(argument, parameter, lowest)
 }
 
 proof fn some_step_is_best<T: Key + Copy + Owned>(

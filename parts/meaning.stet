@@ -41,10 +41,28 @@ pub spec fn Typed.total_cost(self) -> Int {
   }
 }
 
+// The total rank of the tree's signatures and conversions, counted at each use.
+pub spec fn Typed.total_rank(self) -> Int {
+  match self {
+    :leaf(_, _) => 0
+    :call(signature, arguments) => signature.rank + arguments.sum(argument => argument.total_rank())
+    :convert(conversion, inner) => conversion.rank + inner.total_rank()
+  }
+}
+
 // Whether the tree is a typing, and no other costs less.
 pub spec fn Rules.is_cheapest(self, tree: Typed<T>, expr: Expr<T>, wanted: T) -> Bool {
   @is_typing(tree, expr, wanted) and every other: Typed<T> {
     if @is_typing(other, expr, wanted) { tree.total_cost() <= other.total_cost() }
+  }
+}
+
+// Whether the tree is a cheapest typing, and none that's as cheap has a lower rank.
+pub spec fn Rules.is_best(self, tree: Typed<T>, expr: Expr<T>, wanted: T) -> Bool {
+  @is_cheapest(tree, expr, wanted) and every other: Typed<T> {
+    if @is_typing(other, expr, wanted) and other.total_cost() == tree.total_cost() {
+      tree.total_rank() <= other.total_rank()
+    }
   }
 }
 

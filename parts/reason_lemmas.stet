@@ -3,12 +3,13 @@
 part of coerce
 
 // Whether the list has each key of `scores` once, with the cheapest first.
-spec fn are_by_cost<T: Key + Copy + Owned>(types: [T], scores: Map<T, Int>) -> Bool {
+spec fn are_by_cost<T: Key + Copy + Owned>(types: [T], scores: Map<T, Score>) -> Bool {
   (every each: T { types.has(each) == scores.has(each) }) and every later in 0..types.size {
     every earlier in 0..later {
       types[earlier] != types[later]
         and scores.get(types[later]) is some(limit)
-        and is_at_most(scores, types[earlier], limit)
+        and scores.get(types[earlier]) is some(score)
+        and score.0 <= limit.0
     }
   }
 }
@@ -56,12 +57,12 @@ proof fn listed_by_cost<T: Key + Copy + Owned>(
   prove every each in types {
     any tree: Typed<T> { rules.is_typing(tree, expr, each) }
   } by {
-    unfold rules.has_typing_at_cost(expr, each, priced.scores[each])
+    unfold rules.has_typing_at_score(expr, each, priced.scores[each])
   }
 
   prove every later in 0..types.size {
     every earlier in 0..later { rules.costs_no_more(expr, types[earlier], types[later]) }
   } by {
-    unfold rules.has_typing_at_cost(expr, types[earlier], priced.scores[types[earlier]])
+    unfold rules.has_typing_at_score(expr, types[earlier], priced.scores[types[earlier]])
   }
 }

@@ -1,12 +1,12 @@
-// Looks for a second typing that's as cheap as the one that was built.
+// Looks for a second typing that's as good as the one that was built.
 //
-// Two cheapest typings agree from the root down to some node, where they take different steps. So
+// Two best typings agree from the root down to some node, where they take different steps. So
 // it's enough to look for a second step at each node of the first, and a tie in a type that the
 // first doesn't use is never reported.
 
 part of coerce
 
-// `first` and `second` are cheapest typings of the whole expression, and differ only inside
+// `first` and `second` are best typings of the whole expression, and differ only inside
 // `subtree`. `path` leads there from the root, by the position of an argument at each level.
 pub data Ambiguity<T: Key + Copy + Owned> {
   path: List<Size>,
@@ -24,7 +24,7 @@ Ambiguity<T: Key + Copy + Owned + Shown> is Shown {
 // The path to where it differs is built on the way up, so it begins at that node.
 type Rival<T: Key + Copy + Owned> { tree: Typed<T>, path_up: List<Size> }
 
-// Returns another typing with the type and the cost of `tree`, which has to be a cheapest one. It
+// Returns another typing with the type and the score of `tree`, which has to be a best one. It
 // differs at the first tie in reading order, and may have up to `levels` levels.
 fn Rules.find_rival(
   self,

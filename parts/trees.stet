@@ -2,11 +2,23 @@
 
 part of coerce
 
-// One way to call an operator. An operator may have any number of these.
-pub data Signature<T: Key + Copy + Owned> { operator: Text, parameters: List<T>, returns: T }
+// One way to call an operator. An operator may have any number of these. Among typings of equal
+// cost, the one whose signatures and conversions add up to the lowest rank wins.
+pub data Signature<T: Key + Copy + Owned> {
+  operator: Text,
+  parameters: List<T>,
+  returns: T,
+  rank: u32 = 0,
+}
 
-// A way to turn a value of one type into another.
-pub data Conversion<T: Key + Copy + Owned> { from: T, to: T, cost: u32, is_lossy: Bool = false }
+// A way to turn a value of one type into another. Its rank counts as a signature's does.
+pub data Conversion<T: Key + Copy + Owned> {
+  from: T,
+  to: T,
+  cost: u32,
+  is_lossy: Bool = false,
+  rank: u32 = 0,
+}
 
 // An expression as it was written. `allows_loss` is about this node's own value, and says nothing
 // about its arguments.
@@ -69,6 +81,24 @@ pub fn Typed.cost(self) -> Int {
     :convert(conversion, inner) => inner.cost() + conversion.cost
   }
 }
+
+// A rank never shows in printed text, so a declaration prints as a record that lacks that field.
+pub Signature<T: Key + Copy + Owned + Shown> is Shown {
+  fn text(self) -> Text {
+    shown = UnrankedSignature { operator: @operator, parameters: @parameters, returns: @returns }
+    "{shown}".trim_prefix("Unranked")
+  }
+}
+
+pub Conversion<T: Key + Copy + Owned + Shown> is Shown {
+  fn text(self) -> Text {
+    shown = UnrankedConversion { from: @from, to: @to, cost: @cost, is_lossy: @is_lossy }
+    "{shown}".trim_prefix("Unranked")
+  }
+}
+
+data UnrankedSignature<T: Key + Copy + Owned> { operator: Text, parameters: List<T>, returns: T }
+data UnrankedConversion<T: Key + Copy + Owned> { from: T, to: T, cost: u32, is_lossy: Bool }
 
 // Prints as `+(count, 2.5)`. This doesn't recurse, so a tree that was too deep can still be logged.
 pub Expr<T: Key + Copy + Owned> is Shown {

@@ -104,5 +104,5 @@ fn Rules.survey(self, expr: Expr<T>, priced: Priced<T>) -> Survey<T> {
 fn Priced.types(self) -> List<T> {
   claim are_by_cost(result, @scores)
 
-  @scores.entry_list().sorted_by(entry => entry.value).map(entry => entry.key)
+  @scores.entry_list().sorted_by(entry => entry.value.0).map(entry => entry.key)
 }

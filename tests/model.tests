@@ -7,13 +7,16 @@ import random
 type Language { signatures: List<Signature<Int>>, conversions: List<Conversion<Int>> }
 
 // `visited` has the types that the top node's value has had, ending with the one that it has now.
-type Typing { tree: Typed<Int>, returns: Int, cost: Int, visited: List<Int> }
+type Typing { tree: Typed<Int>, returns: Int, cost: Int, rank: Int, visited: List<Int> }
 
 // Leaves out only the typings that convert a value back to a type that it has had, which can't be
-// the cheapest unless the language has a free loop.
+// the best unless the language has a free loop. Declarations that differ only in rank count once,
+// at the lowest.
 fn Language.typings(self, expr: Expr<Int>) -> List<Typing> {
   var all: List<Typing> = match expr.node {
-    :leaf(label, own) => [Typing { tree: :leaf(label, own), returns: own, cost: 0, visited: [own] }]
+    :leaf(label, own) => [
+      Typing { tree: :leaf(label, own), returns: own, cost: 0, rank: 0, visited: [own] },
+    ]
     :call(operator, arguments) => @call_typings(operator, arguments.map(each => @typings(each)))
   }
 
@@ -23,11 +26,13 @@ fn Language.typings(self, expr: Expr<Int>) -> List<Typing> {
     at += 1
     for conversion in @conversions {
       if conversion.from != inner.returns or inner.visited.has(conversion.to) { continue }
+      if @conversions.any(each => conversion_replaces(each, conversion)) { continue }
       if conversion.is_lossy and not expr.allows_loss { continue }
       all.push(Typing {
         tree: :convert(conversion, inner.tree),
         returns: conversion.to,
         cost: inner.cost + conversion.cost,
+        rank: inner.rank + conversion.rank,
         visited: inner.visited + [conversion.to],
       })
     }
@@ -40,6 +45,7 @@ fn Language.call_typings(self, operator: Str, arguments: [List<Typing>]) -> List
   var all = List<Typing>()
   for signature in @signatures {
     if signature.operator != operator or signature.parameters.size != arguments.size { continue }
+    if @signatures.any(each => signature_replaces(each, signature)) { continue }
 
     var rows: List<List<Typing>> = [[]]
     for at, choices in arguments {
@@ -52,12 +58,21 @@ fn Language.call_typings(self, operator: Str, arguments: [List<Typing>]) -> List
         tree: :call(signature, row.map(argument => argument.tree)),
         returns: signature.returns,
         cost: row.sum(argument => argument.cost),
+        rank: signature.rank + row.sum(argument => argument.rank),
         visited: [signature.returns],
       })
     }
   }
 
   all
+}
+
+fn signature_replaces(lower: Signature<Int>, higher: Signature<Int>) -> Bool {
+  lower.rank < higher.rank and Signature { ..lower, rank: higher.rank } == higher
+}
+
+fn conversion_replaces(lower: Conversion<Int>, higher: Conversion<Int>) -> Bool {
+  lower.rank < higher.rank and Conversion { ..lower, rank: higher.rank } == higher
 }
 
 // The lowest cost of each type that the expression can be given.
@@ -213,17 +228,35 @@ fn random_expr(edit rng: random.Rng, size: Int) -> Expr<Int> {
   Expr { node: :call(operator, arguments), allows_loss }
 }
 
+// Gives some of the declarations a rank, and declares a few again with another.
+fn Language.add_ranks(edit self, edit rng: random.Rng) {
+  for edit signature in @signatures { signature.rank = u32(rng.below(4) / 2) }
+  for edit conversion in @conversions { conversion.rank = u32(rng.below(4) / 2) }
+  for _ in 0..rng.below(8) {
+    if rng.choice(@signatures) is some(twin) {
+      @signatures.push_unique(Signature { ..twin, rank: u32(rng.below(3)) })
+    }
+
+    if rng.choice(@conversions) is some(twin) {
+      @conversions.push_unique(Conversion { ..twin, rank: u32(rng.below(3)) })
+    }
+  }
+}
+
 fn place(path: [Size]) -> Str {
   if path.is_empty() { "at the root" } else { "inside" }
 }
 
+type Extras = plain | ranks
+
 // Checks one random case, and says what kind it was.
-fn check_case(seed: u16) -> Text {
+fn check_case(seed: u16, extras: Extras) -> Text {
   var rng = random.new(u64(seed))
-  language = random_language(edit rng)
+  var language = random_language(edit rng)
   size = 1 + rng.below(6)
   expr = random_expr(edit rng, size)
   wanted = rng.below(type_count)
+  if extras != :plain { language.add_ranks(edit rng) }
 
   rules = Rules.new(language.signatures, language.conversions) catch refusal {
     expect language.has_free_loop() and language.is_free_loop(refusal.types)
@@ -237,20 +270,22 @@ fn check_case(seed: u16) -> Text {
 
   cheapest = language.typings(expr)
     .filter(typing => typing.returns == wanted and typing.cost == lowest[wanted])
-    .map(typing => typing.tree)
+  lowest_rank = cheapest.map(typing => typing.rank).min()
+  best = cheapest.filter(typing => typing.rank == lowest_rank).map(typing => typing.tree)
 
   match rules.resolve(expr, wanted) {
     :typed(tree) => {
-      expect cheapest == [tree] and tree.cost() == lowest[wanted]
+      expect best == [tree] and tree.cost() == lowest[wanted]
+      if cheapest.size > 1 { return "settled by rank" }
       if expr.node is :leaf(_, _) { "typed leaf" } else { "typed call" }
     }
     :ambiguous(found) => {
-      expect cheapest.has(found.first) and cheapest.has(found.second)
+      expect best.has(found.first) and best.has(found.second)
       expect differ_at(found.first, found.second, found.path)
       expect subtrees(expr).has(Subtree { path: found.path, expr: found.subtree })
 
       // Paths sort in reading order, since a call's path is a prefix of its arguments' paths.
-      ties = Set.of(cheapest.filter_map(other => first_difference(cheapest[0], other))).keys()
+      ties = Set.of(best.filter_map(other => first_difference(best[0], other))).keys()
       expect ties.min() == found.path
       "{if ties.size == 1 { "one tie" } else { "first of several ties" }}, {place(found.path)}"
     }
@@ -265,12 +300,25 @@ fn check_case(seed: u16) -> Text {
   }
 }
 
-test "it agrees with a list of every typing" (seed: u16) { _ = check_case(seed) }
+// Counts the cases of each kind.
+fn check_cases(count: u16, extras: Extras) -> Map<Text, Int> {
+  var kinds = Map<Text, Int>()
+  for seed in 0..count { kinds.increment(check_case(seed, extras)) }
+  kinds
+}
+
+test "it agrees with a list of every typing" (seed: u16, extras: Extras) {
+  _ = check_case(seed, extras)
+}
 
 test "it agrees on a fixed run of cases, which has every kind of outcome" {
-  var kinds = Map<Text, Int>()
-  for seed in 0..10_000 { kinds.increment(check_case(u16(seed))) }
+  kinds = check_cases(10_000, :plain)
   expect kinds.size == 14 and kinds.all((_, count) => count >= 50)
+}
+
+test "it agrees on a fixed run of cases with ranks" {
+  kinds = check_cases(10_000, :ranks)
+  expect kinds.size == 15 and kinds.all((_, count) => count >= 10)
 }
 
 test "each way to join four types for free is refused just if it loops, and a real loop is named" {
