@@ -34,7 +34,9 @@ fn Rules.best_steps(self, expr: Expr<T>, priced: Priced<T>, target: T) -> List<S
             and @is_best_step(step, expr, priced, target))
       }
 
-      if signature.returns == target and signature.score(priced.arguments) == lowest {
+      if signature.returns == target
+          and expr.admits(signature)
+          and signature.score(priced.arguments) == lowest {
         steps.push(:call(signature))
       }
     }

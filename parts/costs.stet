@@ -29,14 +29,14 @@ fn Rules.price(self, expr: Expr<T>, levels: Int) -> Priced<T> fails TooDeep {
       }
 
       prove every each in @signatures_of(operator) {
-        if fits(each.parameters, arguments) {
+        if expr.keeps_pin(each) and fits(each.parameters, arguments) {
           @has_typing_at_score(expr, each.returns, lowest_call(each, arguments))
         }
       } by {
         call_is_real(self, expr, each, arguments, [])
       }
 
-      scores = call_scores(@signatures_of(operator), arguments)
+      scores = call_scores(expr, @signatures_of(operator), arguments)
     }
   }
 
@@ -46,14 +46,16 @@ fn Rules.price(self, expr: Expr<T>, levels: Int) -> Priced<T> fails TooDeep {
 
 // The lowest score of each type that a call can return, before its result is converted.
 fn call_scores<T: Key + Copy + Owned>(
+  expr: Expr<T>,
   signatures: [Signature<T>],
   arguments: [Priced<T>],
 ) -> Map<T, Score> {
-  claim every each in signatures { covers_call(result, each, arguments) }
-  claim come_from_calls(result, signatures, arguments)
+  claim every each in signatures { covers_call(result, expr, each, arguments) }
+  claim come_from_calls(result, expr, signatures, arguments)
 
   var scores = Map<T, Score>()
   for signature in signatures {
+    if not expr.admits(signature) { continue }
     score = signature.score(arguments) else continue
     if improves(scores, signature.returns, score) { scores[signature.returns] = score }
   }

@@ -41,17 +41,18 @@ spec fn Rules.covers_node(
   match expr.node {
     :leaf(_, own_type) => is_at_most(scores, own_type, (0, 0))
     :call(operator, _) => every each in @signatures_of(operator) {
-      covers_call(scores, each, arguments)
+      covers_call(scores, expr, each, arguments)
     }
   }
 }
 
 spec fn covers_call<T: Key + Copy + Owned>(
   scores: Map<T, Score>,
+  expr: Expr<T>,
   signature: Signature<T>,
   arguments: [Priced<T>],
 ) -> Bool {
-  if fits(signature.parameters, arguments) {
+  if expr.keeps_pin(signature) and fits(signature.parameters, arguments) {
     is_at_most(scores, signature.returns, lowest_call(signature, arguments))
   } else {
     true
@@ -60,12 +61,14 @@ spec fn covers_call<T: Key + Copy + Owned>(
 
 spec fn come_from_calls<T: Key + Copy + Owned>(
   scores: Map<T, Score>,
+  expr: Expr<T>,
   signatures: [Signature<T>],
   arguments: [Priced<T>],
 ) -> Bool {
   every target, score in scores {
     any each in signatures {
       each.returns == target
+        and expr.keeps_pin(each)
         and fits(each.parameters, arguments)
         and score == lowest_call(each, arguments)
     }
@@ -141,6 +144,7 @@ spec fn Rules.is_best_step(
       and signature.returns == target
       and expr.node is :call(operator, _)
       and signature.operator == operator
+      and expr.keeps_pin(signature)
       and fits(signature.parameters, priced.arguments)
       and lowest == lowest_call(signature, priced.arguments)
     :convert(conversion) => @has_conversion(conversion)
@@ -423,7 +427,9 @@ proof fn call_is_real<T: Key + Copy + Owned>(
   priced: [Priced<T>],
   done: List<Typed<T>>,
 ) {
-  require rules.has_signature(signature), fits(signature.parameters, priced)
+  require rules.has_signature(signature),
+    expr.keeps_pin(signature),
+    fits(signature.parameters, priced)
   require expr.node is :call(operator, written)
     and operator == signature.operator
     and written.size == priced.size

@@ -12,7 +12,8 @@ pub spec fn Rules.has_conversion(self, conversion: Conversion<T>) -> Bool {
 
 // Whether the tree is a typing of the expression, with its value of the given type. It has the same
 // leaves and operators in the same places, each operator receives exactly the types that it
-// declares, and each conversion is a declared one, which is lossy only if its node allows that.
+// declares, each pin is kept, and each conversion is a declared one, which is lossy only if its
+// node allows that.
 pub spec fn Rules.is_typing(self, tree: Typed<T>, expr: Expr<T>, wanted: T) -> Bool {
   match tree {
     :leaf(label, own_type) => own_type == wanted and expr.node == :leaf(label, own_type)
@@ -20,6 +21,7 @@ pub spec fn Rules.is_typing(self, tree: Typed<T>, expr: Expr<T>, wanted: T) -> B
       and signature.returns == wanted
       and expr.node is :call(operator, written)
       and signature.operator == operator
+      and expr.keeps_pin(signature)
       and arguments.size == written.size
       and arguments.size == signature.parameters.size
       and every at in 0..arguments.size {
@@ -30,6 +32,14 @@ pub spec fn Rules.is_typing(self, tree: Typed<T>, expr: Expr<T>, wanted: T) -> B
       and (expr.allows_loss or not conversion.is_lossy)
       and @is_typing(inner, expr, conversion.from)
   }
+}
+
+pub spec fn Expr.keeps_pin(self, signature: Signature<T>) -> Bool {
+  @pin is none or @pin is some(pin) and pin.names(signature)
+}
+
+pub spec fn Pin.names(self, signature: Signature<T>) -> Bool {
+  @parameters == signature.parameters and @returns == signature.returns
 }
 
 // The total cost of the tree's conversions.
@@ -142,9 +152,18 @@ pub spec fn Rules.is_reason(self, reason: Reason<T>, blamed: Expr<T>, wanted: T)
       and not @has_arity(operator, arguments.size)
     :no_signature_fits(choices) => blamed.node is :call(operator, arguments)
       and @has_arity(operator, arguments.size)
-      and choices.size == arguments.size
-      and every at in 0..arguments.size { @lists_types(choices[at], arguments[at]) }
+      and blamed.pin is none
+      and @lists_choices(choices, arguments)
     :not_wanted_type(missing, types) => missing == wanted and @lists_types(types, blamed)
+    :undeclared_pin(pin) => blamed.node is :call(operator, arguments)
+      and @has_arity(operator, arguments.size)
+      and blamed.pin == pin
+      and not @has_pin(operator, pin)
+    :pin_does_not_fit(pin, choices) => blamed.node is :call(operator, arguments)
+      and @has_arity(operator, arguments.size)
+      and blamed.pin == pin
+      and @has_pin(operator, pin)
+      and @lists_choices(choices, arguments)
   }
 }
 
@@ -156,6 +175,17 @@ pub spec fn Rules.has_arity(self, operator: Str, count: Int) -> Bool {
   any each: Signature<T> {
     @has_signature(each) and each.operator == operator and each.parameters.size == count
   }
+}
+
+pub spec fn Rules.has_pin(self, operator: Str, pin: Pin<T>) -> Bool {
+  any each: Signature<T> {
+    @has_signature(each) and each.operator == operator and pin.names(each)
+  }
+}
+
+pub spec fn Rules.lists_choices(self, choices: [List<T>], arguments: [Expr<T>]) -> Bool {
+  choices.size == arguments.size
+    and every at in 0..arguments.size { @lists_types(choices[at], arguments[at]) }
 }
 
 // Whether the list has each type that the expression can be given, once, with the cheapest first.

@@ -22,7 +22,21 @@ pub data Conversion<T: Key + Copy + Owned> {
 
 // An expression as it was written. `allows_loss` is about this node's own value, and says nothing
 // about its arguments.
-pub data Expr<T: Key + Copy + Owned> { node: Node<T>, allows_loss: Bool = false }
+pub data Expr<T: Key + Copy + Owned> {
+  node: Node<T>,
+  allows_loss: Bool = false,
+  pin: Pin<T>? = none,
+} where pin is none or node is :call(_, _), "a leaf can't be pinned"
+
+// The one signature of its operator that a call may use.
+pub data Pin<T: Key + Copy + Owned> { parameters: List<T>, returns: T }
+
+// Only a call has a signature to be pinned to.
+pub data PinnedLeaf { label: Text }
+
+PinnedLeaf is Shown {
+  fn text(self) -> Text { "{@label} is a leaf, so it can't be pinned" }
+}
 
 // A leaf has a label, which is only carried along, and a type. A call names an operator.
 pub type Node<T: Key + Copy + Owned> = leaf(Text, T) | call(Text, List<Expr<T>>)
@@ -43,7 +57,24 @@ pub fn call<T: Key + Copy + Owned>(take operator: Text, take arguments: List<Exp
 }
 
 // Lets this expression's value go through lossy conversions. Its arguments aren't affected.
-pub fn Expr.allowing_loss(take self) -> Expr<T> { Expr { node: take @node, allows_loss: true } }
+pub fn Expr.allowing_loss(take self) -> Expr<T> {
+  @allows_loss = true
+  self
+}
+
+// Makes this call use its operator's signature with these types, even if another would cost less.
+pub fn Expr.pinned(take self, take parameters: List<T>, take returns: T) -> Expr<T>
+    fails PinnedLeaf {
+  if @node is :leaf(label, _) { fail PinnedLeaf { label } }
+  @pin = Pin { parameters, returns }
+  self
+}
+
+// Whether the call's pin, if it has one, lets it use this signature of its operator.
+fn Expr.admits(self, signature: Signature<T>) -> Bool {
+  pin = @pin else return true
+  signature.parameters == pin.parameters and signature.returns == pin.returns
+}
 
 // A leaf has none.
 pub fn Expr.arguments(self) -> [Expr<T>] {
@@ -99,6 +130,11 @@ pub Conversion<T: Key + Copy + Owned + Shown> is Shown {
 
 data UnrankedSignature<T: Key + Copy + Owned> { operator: Text, parameters: List<T>, returns: T }
 data UnrankedConversion<T: Key + Copy + Owned> { from: T, to: T, cost: u32, is_lossy: Bool }
+
+// Prints as `from (whole, whole) to decimal`.
+pub Pin<T: Key + Copy + Owned + Shown> is Shown {
+  fn text(self) -> Text { "from ({listed(@parameters, ", ")}) to {@returns}" }
+}
 
 // Prints as `+(count, 2.5)`. This doesn't recurse, so a tree that was too deep can still be logged.
 pub Expr<T: Key + Copy + Owned> is Shown {

@@ -11,6 +11,8 @@ pub type Reason<T: Key + Copy + Owned> =
   | wrong_argument_count
   | no_signature_fits(List<List<T>>)  // There's a list for each argument.
   | not_wanted_type(T, List<T>)       // The whole expression has some types, but not this one.
+  | undeclared_pin(Pin<T>)
+  | pin_does_not_fit(Pin<T>, List<List<T>>)  // There's a list for each argument.
 
 Untypable<T: Key + Copy + Owned + Shown> is Shown {
   fn text(self) -> Text {
@@ -18,9 +20,10 @@ Untypable<T: Key + Copy + Owned + Shown> is Shown {
       :unknown_operator => "its operator is unknown"
       :wrong_argument_count =>
         "no signature takes {@subtree.arguments().size.with_noun("argument", "arguments")}"
-      :no_signature_fits(choices) =>
-        "no signature takes ({choices.map(types => listed(types, " or ")).join(", ")})"
+      :no_signature_fits(choices) => "no signature takes ({listed_choices(choices)})"
       :not_wanted_type(wanted, types) => "it can be {listed(types, " or ")}, but not {wanted}"
+      :undeclared_pin(pin) => "its pin, {pin}, isn't a declared signature"
+      :pin_does_not_fit(pin, choices) => "its pin, {pin}, doesn't take ({listed_choices(choices)})"
     }
 
     "can't type {@subtree}: {why}"
@@ -29,6 +32,10 @@ Untypable<T: Key + Copy + Owned + Shown> is Shown {
 
 fn listed<T: Shown>(types: [T], separator: Str) -> Text {
   types.map(each_type => "{each_type}").join(separator)
+}
+
+fn listed_choices<T: Shown>(choices: [List<T>]) -> Text {
+  choices.map(types => listed(types, " or ")).join(", ")
 }
 
 // Explains why the expression can't be given the wanted type.
@@ -47,18 +54,28 @@ fn Rules.explain(self, expr: Expr<T>, priced: Priced<T>, wanted: T) -> Untypable
 
   :call(operator, _) = culprit.expr.node else panic("a leaf always has its own type")
   proof arguments_types_are_listed(self, culprit.priced, culprit.expr)
-  reason = @why_no_signature_fits(operator, culprit.priced.arguments)
+  reason = @why_no_signature_fits(culprit.expr, operator, culprit.priced.arguments)
   Untypable { path: culprit.path_up.reversed(), subtree: culprit.expr, reason }
 }
 
-fn Rules.why_no_signature_fits(self, operator: Str, arguments: [Priced<T>]) -> Reason<T> {
+fn Rules.why_no_signature_fits(
+  self,
+  expr: Expr<T>,
+  operator: Str,
+  arguments: [Priced<T>],
+) -> Reason<T> {
   signatures = @signatures_of(operator)
-  if signatures.is_empty() {
-    :unknown_operator
-  } else if signatures.all(signature => signature.parameters.size != arguments.size) {
-    :wrong_argument_count
+  if signatures.is_empty() { return :unknown_operator }
+  if signatures.all(signature => signature.parameters.size != arguments.size) {
+    return :wrong_argument_count
+  }
+
+  choices = arguments.map(argument => argument.types())
+  pin = expr.pin else return :no_signature_fits(choices)
+  if signatures.any(signature => expr.admits(signature)) {
+    :pin_does_not_fit(pin, choices)
   } else {
-    :no_signature_fits(arguments.map(argument => argument.types()))
+    :undeclared_pin(pin)
   }
 }
 

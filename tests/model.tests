@@ -1,7 +1,7 @@
 // Compares the package with a model that lists every typing of an expression, on random languages.
 // The model uses the package's data types, but calls none of its functions.
 
-import coerce { Conversion, Expr, Outcome, Reason, Rules, Signature, Typed }
+import coerce { Conversion, Expr, Outcome, Pin, Reason, Rules, Signature, Typed }
 import random
 
 type Language { signatures: List<Signature<Int>>, conversions: List<Conversion<Int>> }
@@ -18,6 +18,9 @@ fn Language.typings(self, expr: Expr<Int>) -> List<Typing> {
       Typing { tree: :leaf(label, own), returns: own, cost: 0, rank: 0, visited: [own] },
     ]
     :call(operator, arguments) => @call_typings(operator, arguments.map(each => @typings(each)))
+      .filter(
+        typing => expr.pin is none or typing.tree is :call(used, _) and expr.pin == pin_to(used)
+      )
   }
 
   var at = 0
@@ -67,6 +70,10 @@ fn Language.call_typings(self, operator: Str, arguments: [List<Typing>]) -> List
   all
 }
 
+fn pin_to(signature: Signature<Int>) -> Pin<Int> {
+  Pin { parameters: signature.parameters, returns: signature.returns }
+}
+
 fn signature_replaces(lower: Signature<Int>, higher: Signature<Int>) -> Bool {
   lower.rank < higher.rank and Signature { ..lower, rank: higher.rank } == higher
 }
@@ -108,6 +115,16 @@ fn Language.check_reason(self, reason: Reason<Int>, blamed: Expr<Int>, wanted: I
   } else if not counts.has(arguments.size) {
     expect reason == :wrong_argument_count
     "wrong argument count"
+  } else if blamed.pin is some(pin) {
+    if not @signatures.any(each => each.operator == operator and pin_to(each) == pin) {
+      expect reason == :undeclared_pin(pin)
+      return "undeclared pin"
+    }
+
+    :pin_does_not_fit(given, choices) = reason else panic("the pin doesn't fit, but got {reason}")
+    expect given == pin and choices.size == arguments.size
+    for at, types in choices { expect @lists_types(types, arguments[at]) }
+    "pin doesn't fit"
   } else {
     :no_signature_fits(choices) = reason else panic("only the types are wrong, but got {reason}")
     expect choices.size == arguments.size
@@ -243,20 +260,35 @@ fn Language.add_ranks(edit self, edit rng: random.Rng) {
   }
 }
 
+// Pins some of the calls, mostly to a signature that's declared for their number of arguments.
+fn Language.add_pins(self, edit rng: random.Rng, edit expr: Expr<Int>) {
+  :call(operator, arguments) = edit expr.node else return
+  for edit argument in arguments { @add_pins(edit rng, edit argument) }
+  if rng.below(3) > 0 { return }
+
+  is_wild = rng.below(6) == 0
+  choices = @signatures.filter(
+    each => is_wild or each.operator == operator and each.parameters.size == arguments.size
+  )
+
+  expr.pin = rng.choice(choices).map(signature => pin_to(signature))
+}
+
 fn place(path: [Size]) -> Str {
   if path.is_empty() { "at the root" } else { "inside" }
 }
 
-type Extras = plain | ranks
+type Extras = plain | ranks | ranks_and_pins
 
 // Checks one random case, and says what kind it was.
 fn check_case(seed: u16, extras: Extras) -> Text {
   var rng = random.new(u64(seed))
   var language = random_language(edit rng)
   size = 1 + rng.below(6)
-  expr = random_expr(edit rng, size)
+  var expr = random_expr(edit rng, size)
   wanted = rng.below(type_count)
   if extras != :plain { language.add_ranks(edit rng) }
+  if extras == :ranks_and_pins { language.add_pins(edit rng, edit expr) }
 
   rules = Rules.new(language.signatures, language.conversions) catch refusal {
     expect language.has_free_loop() and language.is_free_loop(refusal.types)
@@ -319,6 +351,11 @@ test "it agrees on a fixed run of cases, which has every kind of outcome" {
 test "it agrees on a fixed run of cases with ranks" {
   kinds = check_cases(10_000, :ranks)
   expect kinds.size == 15 and kinds.all((_, count) => count >= 10)
+}
+
+test "it agrees on a fixed run of cases with ranks and pins" {
+  kinds = check_cases(30_000, :ranks_and_pins)
+  expect kinds.size == 19 and kinds.all((_, count) => count >= 10)
 }
 
 test "each way to join four types for free is refused just if it loops, and a real loop is named" {
