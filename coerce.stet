@@ -7,7 +7,7 @@ pub module
 
 import graph { Graph }
 
-part parts/trees, parts/rules, parts/costs, parts/choices, parts/ties, parts/untypable
+part parts/trees, parts/rules, parts/costs, parts/choices, parts/ties, parts/places, parts/untypable
 part parts/meaning, parts/lemmas, parts/depth_lemmas, parts/reason_lemmas
 
 // Trees are walked by recursion, so one with more levels than a call's `level_limit` fails with
@@ -82,6 +82,17 @@ pub fn Rules.resolve(self, expr: Expr<T>, wanted: T, level_limit: Int = max_leve
   rival = @find_rival(expr, priced, tree, level_limit) else return :typed(tree)
   path = rival.path_up.reversed()
   :ambiguous(Ambiguity { path, subtree: expr.at(path), first: tree, second: rival.tree })
+}
+
+// Lists the nodes where the best typings disagree, in reading order, leaving out any that's inside
+// another. There are none if `resolve` would type or refuse the expression. Only the expression's
+// own levels count toward the limit.
+pub fn Rules.ties(self, expr: Expr<T>, wanted: T, level_limit: Int = max_levels) -> List<Place<T>>
+    fails TooDeep {
+  priced = @price(expr, level_limit)
+  var path = List<Size>(), places = List<Place<T>>()
+  if priced.scores.has(wanted) { @add_places(expr, priced, wanted, edit path, edit places) }
+  places
 }
 
 // Returns every type that the expression can be given, with the lowest cost of giving it that type.

@@ -76,6 +76,15 @@ test "a tie is too deep if either typing is, whichever rule was declared first" 
   expect rules.resolve(call("f", [expr]), steps) fails TooDeep {}
 }
 
+test "ties takes max_levels levels, and doesn't count conversions" {
+  rules = formula_rules()
+  expect rules.ties(deep_tie(max_levels + 1), :decimal).map(place => place.path)
+    == [List.filled(max_levels - 2, 0)]
+  expect rules.ties(deep_tie(max_levels + 2), :decimal) fails TooDeep {}
+  expect rules.ties(nested(max_levels), :decimal).is_empty()
+  expect rules.ties(deep_mistake(max_levels + 1), :whole) fails TooDeep {}
+}
+
 fn shown(outcome: Outcome<Kind>) -> Text {
   match outcome {
     :typed(tree) => "{tree}"
@@ -114,6 +123,7 @@ test "a leaf takes one level, so nothing fits under a lower limit" {
   level_limit = each(0, -1, Int.min_value())
   expect rules.resolve(whole("n"), :whole, level_limit) fails TooDeep {}
   expect rules.costs(whole("n"), level_limit) fails TooDeep {}
+  expect rules.ties(whole("n"), :whole, level_limit) fails TooDeep {}
 }
 
 // README.md recommends this for a small stack. test/small_stack.sh runs the tests below again, as
@@ -149,6 +159,24 @@ test "on a small stack, costs answers up to the limit, and no further" {
   } else {
     expect formula_rules().costs(nested(levels), small_limit) fails TooDeep {}
   }
+}
+
+test "on a small stack, ties answers up to the limit, and no further" {
+  levels = each(depths)
+  expr = deep_tie(levels + 1)
+  if levels <= small_limit {
+    expect formula_rules().ties(expr, :decimal, small_limit).size == 1
+  } else {
+    expect formula_rules().ties(expr, :decimal, small_limit) fails TooDeep {}
+  }
+}
+
+test "on a small stack, ties follows a chain of conversions of any length" {
+  steps = each(depths)
+  rules = two_routes(steps, is_direct_first: true)
+  expect rules.ties(leaf("x", 0), steps - 1, level_limit: 1).is_empty()
+  expect rules.ties(call("f", [leaf("x", 0)]), steps, level_limit: 2).map(place => place.path)
+    == [[0]]
 }
 
 test "on a small stack, a chain of conversions is inserted up to the limit, and no further" {

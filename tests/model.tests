@@ -1,7 +1,7 @@
 // Compares the package with a model that lists every typing of an expression, on random languages.
 // The model uses the package's data types, but calls none of its functions.
 
-import coerce { Conversion, Expr, Outcome, Pin, Reason, Rules, Signature, Typed }
+import coerce { Ambiguity, Conversion, Expr, Outcome, Pin, Place, Reason, Rules, Signature, Typed }
 import random
 
 type Language { signatures: List<Signature<Int>>, conversions: List<Conversion<Int>> }
@@ -198,6 +198,52 @@ fn first_difference(a: Typed<Int>, b: Typed<Int>) -> List<Size>? {
   }
 }
 
+// What a typing does at one node.
+type Choice { signature: Signature<Int>?, conversions: List<Conversion<Int>> }
+
+// The typing's choice at each node, in reading order.
+fn choices(tree: Typed<Int>) -> List<Choice> {
+  match tree {
+    :leaf(_, _) => [Choice { signature: none, conversions: [] }]
+    :call(signature, arguments) =>
+      [Choice { signature, conversions: [] }] + arguments.flat_map(argument => choices(argument))
+    :convert(conversion, inner) => {
+      var all = choices(inner)
+      all[0].conversions.push(conversion)
+      all
+    }
+  }
+}
+
+// The nodes where the best typings disagree, apart from those inside another.
+fn Language.places(self, expr: Expr<Int>, best: [Typed<Int>]) -> List<Place<Int>> {
+  rows = best.map(tree => choices(tree))
+  var places = List<Place<Int>>()
+  for at, node in subtrees(expr) {
+    if rows.all(row => row[at] == rows[0][at]) { continue }
+    if places.any(outer => node.path.first_items(outer.path.size) == outer.path) { continue }
+
+    used = Set.of(rows.filter_map(row => row[at].signature)).keys()
+    signatures = used.sorted_by(signature => @first_declared(signature))
+    places.push(Place { path: node.path, subtree: node.expr, signatures })
+  }
+
+  places
+}
+
+fn Language.first_declared(self, signature: Signature<Int>) -> Int {
+  @signatures.find_where(each => Signature { ..each, rank: signature.rank } == signature)
+    else panic("{signature} isn't declared")
+}
+
+fn pin_at(edit expr: Expr<Int>, path: [Size], signature: Signature<Int>) {
+  if path.is_empty() {
+    expr.pin = pin_to(signature)
+  } else if edit expr.node is :call(_, arguments) {
+    pin_at(edit arguments[path[0]], path[1..], signature)
+  }
+}
+
 const type_count = 4
 
 // One operator is for no arguments or one, the next for two or three, and so on.
@@ -305,6 +351,20 @@ fn check_case(seed: u16, extras: Extras) -> Text {
   lowest_rank = cheapest.map(typing => typing.rank).min()
   best = cheapest.filter(typing => typing.rank == lowest_rank).map(typing => typing.tree)
 
+  places = rules.ties(expr, wanted)
+  expect places == language.places(expr, best)
+
+  // Pinning a signature that's listed leaves just the best typings that used it.
+  for listed in places {
+    for signature in listed.signatures {
+      var pinned = copy expr
+      pin_at(edit pinned, listed.path, signature)
+      expect rules.resolve(pinned, wanted) is :typed(tree)
+          | :ambiguous(Ambiguity { first: tree, .. })
+        and best.has(tree)
+    }
+  }
+
   match rules.resolve(expr, wanted) {
     :typed(tree) => {
       expect best == [tree] and tree.cost() == lowest[wanted]
@@ -318,7 +378,7 @@ fn check_case(seed: u16, extras: Extras) -> Text {
 
       // Paths sort in reading order, since a call's path is a prefix of its arguments' paths.
       ties = Set.of(best.filter_map(other => first_difference(best[0], other))).keys()
-      expect ties.min() == found.path
+      expect ties.min() == found.path and places[0].path == found.path
       "{if ties.size == 1 { "one tie" } else { "first of several ties" }}, {place(found.path)}"
     }
     :untypable(found) => {

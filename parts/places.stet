@@ -1,0 +1,90 @@
+// Lists every place where the best typings disagree.
+//
+// Above those places the best typings all take the same steps, so each node has just one type to be
+// given. This follows those steps without building a tree, and so without counting conversions as
+// levels.
+
+part of coerce
+
+// A node where the best typings use different signatures, or convert its value differently. `path`
+// leads there from the root, by the position of an argument at each level. `signatures` has each
+// one that a best typing uses there, in the order first declared, and is empty for a leaf.
+pub data Place<T: Key + Copy + Owned> {
+  path: List<Size>,
+  subtree: Expr<T>,
+  signatures: List<Signature<T>>,
+}
+
+// Adds the places at or inside the node that `path` leads to, and leaves `path` as it was.
+fn Rules.add_places(
+  self,
+  expr: Expr<T>,
+  priced: Priced<T>,
+  target: T,
+  edit path: List<Size>,
+  edit places: List<Place<T>>,
+) {
+  step = @agreed_step(expr, priced, target) else {
+    places.push(Place { path, subtree: expr, signatures: @best_signatures(expr, priced, target) })
+    return
+  }
+
+  :call(signature) = step else return
+  for at, argument in expr.arguments() {
+    path.push(at)
+    @add_places(argument, priced.arguments[at], signature.parameters[at], edit path, edit places)
+    _ = path.pop()
+  }
+}
+
+// The leaf or the call that's under the node's conversions in every best typing, or none if they
+// disagree at this node.
+fn Rules.agreed_step(self, expr: Expr<T>, priced: Priced<T>, target: T) -> Step<T>? {
+  var current = copy target
+  loop {
+    var steps = @best_steps(expr, priced, current)
+    step = steps.pop() else panic("a type that has a score was reached by some step")
+    if steps.any(other => other != step) { return none }
+    :convert(conversion) = step else return step
+    current = conversion.from
+  }
+}
+
+// The signatures that the best ways to give the node the target type use there.
+fn Rules.best_signatures(self, expr: Expr<T>, priced: Priced<T>, target: T) -> List<Signature<T>> {
+  :call(operator, _) = expr.node else return []
+  sources = @best_sources(expr, priced, target)
+
+  var used = Map<Pin<T>, Signature<T>>()
+  for signature in @signatures_of(operator) {
+    if sources.has(signature.returns)
+        and expr.admits(signature)
+        and signature.score(priced.arguments) == priced.scores[signature.returns] {
+      used[signature.pin()] = signature
+    }
+  }
+
+  // A signature's first declaration may have a higher rank than the one that's used.
+  var ordered = List<Signature<T>>()
+  for declared in @signatures_of(operator) {
+    if used.swap_remove(declared.pin()) is some(signature) { ordered.push(signature) }
+  }
+
+  ordered
+}
+
+fn Signature.pin(self) -> Pin<T> { Pin { parameters: @parameters, returns: @returns } }
+
+// The types that the node's value has at some point, in the best ways to give it the target type.
+fn Rules.best_sources(self, expr: Expr<T>, priced: Priced<T>, target: T) -> Set<T> {
+  var sources = Set.of([target]), waiting: List<T> = [target]
+  while waiting.pop() is some(current) {
+    for step in @best_steps(expr, priced, current) {
+      if step is :convert(conversion) and sources.add(conversion.from) {
+        waiting.push(conversion.from)
+      }
+    }
+  }
+
+  sources
+}
