@@ -7,12 +7,19 @@ import tasks
 // This is CPU time, so a busy machine doesn't use it up.
 const time_limit = 20s
 
-// The types are 0, 1, 2 and so on. Each converts to the next, and lossily to the one before.
-fn ladder(type_count: Size) -> Rules<Int> {
+// The types are 0, 1, 2 and so on. Each converts to the next, and lossily to the one before. The
+// rank of abs goes up by `rank_step` with each type.
+fn ladder(type_count: Size, rank_step: u32 = 0) -> Rules<Int> {
   var signatures = List<Signature<Int>>(), conversions = List<Conversion<Int>>()
   for rung in reverse 0..type_count {
     signatures.push(Signature { operator: "+", parameters: [rung, rung], returns: rung })
-    signatures.push(Signature { operator: "abs", parameters: [rung], returns: rung })
+    signatures.push(Signature {
+      operator: "abs",
+      parameters: [rung],
+      returns: rung,
+      rank: u32(rung) * rank_step,
+    })
+
     if rung == 0 { continue }
     conversions.push(Conversion { from: rung - 1, to: rung, cost: 1 })
     conversions.push(Conversion { from: rung, to: rung - 1, cost: 2, is_lossy: true })
@@ -24,7 +31,15 @@ fn ladder(type_count: Size) -> Rules<Int> {
 // Type 0 leads to type 2 directly, or by a detour through type 1, and so on up to 2 * stages. That
 // makes 2^stages routes to the last type. Each detour costs 2, and saves more than all the later
 // ones together, so a search that doesn't follow the cheapest type first may try every route.
-fn detours(stages: Size) -> Rules<Int> {
+fn detours(stages: Size) -> Rules<Int> { with_addition(detour_conversions(stages)) }
+
+// The same routes, but they're all free, and it's rank that the detours save.
+fn ranked_detours(stages: Size) -> Rules<Int> {
+  with_addition(detour_conversions(stages)
+    .map(each => Conversion { ..each, cost: 0, rank: each.cost }))
+}
+
+fn detour_conversions(stages: Size) -> List<Conversion<Int>> {
   var conversions = List<Conversion<Int>>()
   for stage in 0..stages {
     from = 2 * stage
@@ -33,7 +48,7 @@ fn detours(stages: Size) -> Rules<Int> {
     conversions.push(Conversion { from: from + 1, to: from + 2, cost: 1 })
   }
 
-  with_addition(conversions)
+  conversions
 }
 
 // Each type converts to every later one, for their distance to the given power. With 2, single
@@ -55,9 +70,9 @@ fn with_addition(conversions: [Conversion<Int>]) -> Rules<Int> {
   Rules.new([addition], conversions) catch e { panic("{e}") }
 }
 
-// A balanced sum of 2^height leaves of type 0.
-fn balanced(height: Int) -> Expr<Int> {
-  var sum = leaf("x", 0)
+// A balanced sum of 2^height terms.
+fn balanced(height: Int, take term: Expr<Int> = leaf("x", 0)) -> Expr<Int> {
+  var sum = term
   for _ in 0..height { sum = call("+", [copy sum, sum]) }
   sum
 }
@@ -80,9 +95,20 @@ fn summary(outcome: Outcome<Int>) -> Text {
 data WrongAnswer { name: Text, answer: Text }
 
 fn check(name: Str, rules: Rules<Int>, expr: Expr<Int>, wanted: Int, expected: Str) {
+  check_answer(name, expected, () => summary(rules.resolve(expr, wanted)))
+}
+
+fn check_ties(name: Str, rules: Rules<Int>, expr: Expr<Int>, wanted: Int, expected: Str) {
+  check_answer(name, expected, () => {
+    places = rules.ties(expr, wanted)
+    "{places.size} listed, with {places.sum(place => place.signatures.size)} signatures"
+  })
+}
+
+fn check_answer(name: Str, expected: Str, ask: fn() -> Text fails TooDeep) {
   start = Clock.monotonic()
   answer = tasks.isolated(limits: tasks.Limits { cpu: :total(time_limit) }, () => {
-    summary(rules.resolve(expr, wanted)) catch _ { "too deep" }
+    ask() catch _ { "too deep" }
   }) catch tasks.StopReport(report) {
     "{report}"
   }
@@ -114,4 +140,31 @@ fn main() {
 
   unknown = call("sqrt", [balanced(17)])
   check("a deep mistake", rules, buried(unknown, 4000, 1), 1, "untypable at depth 4000,")
+
+  check("a billion routes by rank", ranked_detours(30), balanced(10), 60, "cost 0,")
+  check_many_ties()
+}
+
+fn check_many_ties() {
+  rules = ladder(4)
+  absolute = call("abs", [leaf("x", 0)])
+  term = call("+", [absolute, leaf("y", 1)])
+  many = balanced(17, term)
+  check_ties("131,072 ties", rules, many, 1, "131072 listed, with 262144 signatures")
+  check("settled by a rank", ladder(4, rank_step: 1_000_000_000), many, 1, "cost 131072,")
+
+  pinned = call("+", [absolute.pinned([1], 1), leaf("y", 1)])
+  check("settled by pins", rules, balanced(17, pinned), 1, "cost 131072,")
+
+  deep = buried(balanced(12, term), 4000, 1)
+  check_ties("4,096 deep ties", rules, deep, 1, "4096 listed, with 8192 signatures")
+  check_ties("no tie in a million nodes", rules, balanced(19), 3, "0 listed,")
+  check_ties("ties of every route", leaps(500, 1), balanced(3), 499, "1 listed, with 1 signatures")
+  check_ties(
+    "4,000 tied signatures",
+    ladder(4000),
+    absolute,
+    3999,
+    "1 listed, with 4000 signatures",
+  )
 }
