@@ -100,6 +100,7 @@ fn Rules.survey(self, expr: Expr<T>, priced: Priced<T>) -> Survey<T> {
 
   var size = 1, smallest: Culprit<T>? = none
   for at, argument in expr.arguments() {
+    invariant size == 1 + expr.arguments()[..at].sum(done => done.node_count())
     invariant every done in 0..at { @none_smaller(smallest, expr.arguments()[done]) }
 
     var below = @survey(argument, priced.arguments[at])
