@@ -40,6 +40,15 @@ pub fn Rules.resolve(self, expr: Expr<T>, wanted: T, level_limit: Int = max_leve
       and @is_best(tie.second, expr, wanted)
   }
 
+  // A pinned call gets exactly its pinned signature, or the expression is refused.
+  claim if succeeds {
+    match result {
+      :typed(tree) => tree.obeys_pins(expr)
+      :ambiguous(tie) => tie.first.obeys_pins(expr) and tie.second.obeys_pins(expr)
+      :untypable(_) => true
+    }
+  }
+
   // The path leads to where the two differ, and there's no tie before it.
   claim if succeeds and result is :ambiguous(tie) {
     expr.leads_to(tie.path, tie.subtree)
@@ -76,6 +85,7 @@ pub fn Rules.resolve(self, expr: Expr<T>, wanted: T, level_limit: Int = max_leve
 
   priced = @price(expr, level_limit)
   proof no_typing_is_better(self, priced, expr)
+  proof typings_obey_pins(self, expr, wanted)
   if not priced.scores.has(wanted) { return :untypable(@explain(expr, priced, wanted)) }
 
   tree = @build(expr, priced, @best_step(expr, priced, wanted), level_limit)

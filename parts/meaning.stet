@@ -114,6 +114,38 @@ pub spec fn Typed.agrees_before(self, other: Typed<T>, path: [Size]) -> Bool {
   }
 }
 
+// The signature that the typing uses at the node that the path leads to. A leaf has none.
+pub spec fn Typed.signature_at(self, path: [Size]) -> Signature<T>? {
+  match self {
+    :leaf(_, _) => none
+    :call(signature, arguments) => {
+      at = path.first() else return signature
+      if at < arguments.size { arguments[at].signature_at(path[1..]) } else { none }
+    }
+    :convert(_, inner) => inner.signature_at(path)
+  }
+}
+
+pub spec fn Expr.pin_at(self, path: [Size]) -> Pin<T>? {
+  at = path.first() else return @pin
+  if @node is :call(_, arguments) and at < arguments.size {
+    arguments[at].pin_at(path[1..])
+  } else {
+    none
+  }
+}
+
+// Whether each pinned call in the expression has a signature with exactly its pin's types.
+pub spec fn Typed.obeys_pins(self, expr: Expr<T>) -> Bool {
+  every path: List<Size> {
+    if expr.pin_at(path) is some(pin) {
+      @signature_at(path) is some(used)
+        and used.parameters == pin.parameters
+        and used.returns == pin.returns
+    }
+  }
+}
+
 pub spec fn Rules.has_typing_at_cost(self, expr: Expr<T>, wanted: T, cost: Int) -> Bool {
   opaque
   any tree: Typed<T> { @is_typing(tree, expr, wanted) and tree.total_cost() == cost }
