@@ -8,7 +8,7 @@ pub module
 import graph { Graph }
 
 part parts/trees, parts/rules, parts/costs, parts/choices, parts/ties, parts/places, parts/untypable
-part parts/meaning, parts/lemmas, parts/depth_lemmas, parts/reason_lemmas
+part parts/meaning, parts/lemmas, parts/depth_lemmas, parts/reason_lemmas, parts/place_lemmas
 
 // Trees are walked by recursion, so one with more levels than a call's `level_limit` fails with
 // TooDeep. This default suits a native program. JavaScript, Wasm or a thread with a small stack
@@ -99,7 +99,28 @@ pub fn Rules.resolve(self, expr: Expr<T>, wanted: T, level_limit: Int = max_leve
 // own levels count toward the limit.
 pub fn Rules.ties(self, expr: Expr<T>, wanted: T, level_limit: Int = max_levels) -> List<Place<T>>
     fails TooDeep {
+  claim succeeds == expr.is_within(level_limit)
+
+  // Every listed place is a real tie.
+  claim if succeeds {
+    every place in result {
+      expr.leads_to(place.path, place.subtree) and @is_tie(expr, wanted, place.path)
+    }
+  }
+
+  // Every disagreement between best typings is at or inside a listed place.
+  claim if succeeds {
+    every path: List<Size> {
+      if @is_tie(expr, wanted, path) {
+        any place in result { place.path.is_prefix_of(path) }
+      }
+    }
+  }
+
+  claim if succeeds { are_in_order(result) }
+
   priced = @price(expr, level_limit)
+  proof attaining_is_best(self, priced, expr, wanted)
   var path = List<Size>(), places = List<Place<T>>()
   if priced.scores.has(wanted) { @add_places(expr, priced, wanted, edit path, edit places) }
   places

@@ -2,7 +2,7 @@
 //
 // A generic function is proved for the types that it's called with, so this calls each with Text.
 
-import ./coerce { Conversion, Expr, FreeLoop, Outcome, Rules, Signature }
+import ./coerce { Conversion, Expr, FreeLoop, Outcome, Place, Rules, Signature }
 
 pub fn resolve_text(
   signatures: [Signature<Text>],
@@ -15,4 +15,9 @@ pub fn resolve_text(
 
 pub fn costs_of_text(rules: Rules<Text>, expr: Expr<Text>) -> Map<Text, Int> fails TooDeep {
   rules.costs(expr)
+}
+
+pub fn ties_of_text(rules: Rules<Text>, expr: Expr<Text>, wanted: Text) -> List<Place<Text>>
+    fails TooDeep {
+  rules.ties(expr, wanted)
 }

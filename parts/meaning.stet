@@ -126,6 +126,52 @@ pub spec fn Typed.signature_at(self, path: [Size]) -> Signature<T>? {
   }
 }
 
+// The conversions of the value of the node that the path leads to, beginning with the last.
+pub spec fn Typed.conversions_at(self, path: [Size]) -> [Conversion<T>] {
+  match self {
+    :leaf(_, _) => []
+    :call(_, arguments) => {
+      at = path.first() else return []
+      if at < arguments.size { arguments[at].conversions_at(path[1..]) } else { [] }
+    }
+    :convert(conversion, inner) => if path.is_empty() {
+      [conversion] + inner.conversions_at(path)
+    } else {
+      inner.conversions_at(path)
+    }
+  }
+}
+
+pub spec fn Typed.disagrees_at(self, other: Typed<T>, path: [Size]) -> Bool {
+  @signature_at(path) != other.signature_at(path)
+    or @conversions_at(path) != other.conversions_at(path)
+}
+
+// Whether two best typings disagree at the node that the path leads to.
+pub spec fn Rules.is_tie(self, expr: Expr<T>, wanted: T, path: [Size]) -> Bool {
+  opaque
+  any first: Typed<T> {
+    any second: Typed<T> {
+      @is_best(first, expr, wanted)
+        and @is_best(second, expr, wanted)
+        and first.disagrees_at(second, path)
+    }
+  }
+}
+
+// Whether the first path's node is read before the second's, and neither is inside the other.
+pub spec fn is_left_of(left: [Size], right: [Size]) -> Bool {
+  any fork in 0..min(left.size, right.size) {
+    left[..fork] == right[..fork] and left[fork] < right[fork]
+  }
+}
+
+pub spec fn are_in_order<T: Key + Copy + Owned>(places: [Place<T>]) -> Bool {
+  every later in 0..places.size {
+    every earlier in 0..later { is_left_of(places[earlier].path, places[later].path) }
+  }
+}
+
 pub spec fn Expr.pin_at(self, path: [Size]) -> Pin<T>? {
   at = path.first() else return @pin
   if @node is :call(_, arguments) and at < arguments.size {

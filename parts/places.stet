@@ -24,13 +24,38 @@ fn Rules.add_places(
   edit path: List<Size>,
   edit places: List<Place<T>>,
 ) {
+  spec start = old places.size
+  proved require @is_priced(priced, expr), priced.scores.has(target)
+  claim path == old path and (old places).is_prefix_of(places)
+  claim every each in start..places.size { @is_place(places[each], path, expr, target) }
+  claim @are_covered(places, path, expr, target)
+  claim every later in start..places.size {
+    every earlier in start..later { is_left_of(places[earlier].path, places[later].path) }
+  }
+
   step = @agreed_step(expr, priced, target) else {
     places.push(Place { path, subtree: expr, signatures: @best_signatures(expr, priced, target) })
     return
   }
 
+  proof ties_are_below(self, priced, expr, step)
   :call(signature) = step else return
   for at, argument in expr.arguments() {
+    invariant path == old path and (old places).is_prefix_of(places)
+    invariant every each in start..places.size {
+      @is_place(places[each], path, expr, target)
+        and places[each].path.get(path.size) is some(done)
+        and done < at
+    }
+
+    invariant every done in 0..at {
+      @are_covered(places, path + [done], expr.arguments()[done], signature.parameters[done])
+    }
+
+    invariant every later in start..places.size {
+      every earlier in start..later { is_left_of(places[earlier].path, places[later].path) }
+    }
+
     path.push(at)
     @add_places(argument, priced.arguments[at], signature.parameters[at], edit path, edit places)
     _ = path.pop()
@@ -40,12 +65,27 @@ fn Rules.add_places(
 // The leaf or the call that's under the node's conversions in every best typing, or none if they
 // disagree at this node.
 fn Rules.agreed_step(self, expr: Expr<T>, priced: Priced<T>, target: T) -> Step<T>? {
+  proved require @is_priced(priced, expr), priced.scores.has(target)
+  claim match result {
+    none => @is_tie(expr, target, [])
+    some(step) => step is not :convert(_)
+      and @is_only_step(step, expr, priced)
+      and @have_same_ties(expr, target, step.result_type())
+  }
+
   var current = copy target
   loop {
+    invariant priced.scores.has(current) and @have_same_ties(expr, target, current)
+
     var steps = @best_steps(expr, priced, current)
     step = steps.pop() else panic("a type that has a score was reached by some step")
-    if steps.any(other => other != step) { return none }
+    if steps.first_where(each => each != step) is some(other) {
+      proof two_steps_tie(self, priced, expr, current, step, other)
+      return none
+    }
+
     :convert(conversion) = step else return step
+    proof conversion_keeps_ties(self, priced, expr, conversion)
     current = conversion.from
   }
 }

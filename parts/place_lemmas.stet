@@ -1,0 +1,412 @@
+// Why following the steps that all best typings share finds exactly the outermost ties.
+
+part of coerce
+
+// Whether every best way to give the node the step's type has this step at its top.
+spec fn Rules.is_only_step(self, step: Step<T>, expr: Expr<T>, priced: Priced<T>) -> Bool {
+  @is_best_step(step, expr, priced, step.result_type()) and every other: Step<T> {
+    if @is_best_step(other, expr, priced, step.result_type()) { other == step }
+  }
+}
+
+// Whether the node has the same ties, whichever of the two types it's given.
+spec fn Rules.have_same_ties(self, expr: Expr<T>, first: T, second: T) -> Bool {
+  every path: List<Size> { @is_tie(expr, first, path) == @is_tie(expr, second, path) }
+}
+
+// Whether the place is a tie at or inside `expr`, which is the node that `above` leads to.
+spec fn Rules.is_place(self, place: Place<T>, above: [Size], expr: Expr<T>, target: T) -> Bool {
+  above.is_prefix_of(place.path)
+    and expr.leads_to(place.path[above.size..], place.subtree)
+    and @is_tie(expr, target, place.path[above.size..])
+}
+
+spec fn Rules.are_covered(
+  self,
+  places: [Place<T>],
+  above: [Size],
+  expr: Expr<T>,
+  target: T,
+) -> Bool {
+  every path: List<Size> {
+    if @is_tie(expr, target, path) {
+      any place in places { place.path.is_prefix_of(above + path) }
+    }
+  }
+}
+
+// The typings that attain a recorded score are just the best ones.
+proof fn attaining_is_best<T: Key + Copy + Owned>(
+  rules: Rules<T>,
+  priced: Priced<T>,
+  expr: Expr<T>,
+  target: T,
+) {
+  require rules.is_priced(priced, expr)
+  claim every tree: Typed<T> {
+    rules.is_best(tree, expr, target) == rules.attains(tree, expr, priced, target)
+  }
+
+  no_typing_is_better(rules, priced, expr)
+  if priced.scores.get(target) is some(lowest) {
+    unfold rules.has_typing_at_score(expr, target, lowest)
+  }
+}
+
+spec fn Rules.is_taken(self, step: Step<T>, expr: Expr<T>, priced: Priced<T>) -> Bool {
+  opaque
+  any tree: Typed<T> {
+    @attains(tree, expr, priced, step.result_type()) and tree.top() == step
+  }
+}
+
+// Each best step is at the top of some best typing.
+proof fn step_is_taken<T: Key + Copy + Owned>(
+  rules: Rules<T>,
+  priced: Priced<T>,
+  expr: Expr<T>,
+  step: Step<T>,
+) {
+  spec target = step.result_type()
+
+  require rules.is_priced(priced, expr), rules.is_best_step(step, expr, priced, target)
+
+  claim rules.is_taken(step, expr, priced)
+
+  match step {
+    :leaf(label, own_type) => top_is_taken(rules, priced, expr, :leaf(label, own_type))
+    :call(signature) => call_is_taken(rules, priced, expr, signature, [])
+    :convert(conversion) => {
+      prove every inner: Typed<T> {
+        if rules.attains(inner, expr, priced, conversion.from) {
+          rules.is_taken(step, expr, priced)
+        }
+      } by {
+        top_is_taken(rules, priced, expr, :convert(conversion, inner))
+      }
+
+      unfold rules.has_typing_at_score(expr, conversion.from, priced.scores[conversion.from])
+    }
+  }
+}
+
+proof fn top_is_taken<T: Key + Copy + Owned>(
+  rules: Rules<T>,
+  priced: Priced<T>,
+  expr: Expr<T>,
+  tree: Typed<T>,
+) {
+  require rules.attains(tree, expr, priced, tree.top().result_type())
+  claim rules.is_taken(tree.top(), expr, priced)
+}
+
+// Extends best typings of a call's first few arguments to one of the whole call.
+proof fn call_is_taken<T: Key + Copy + Owned>(
+  rules: Rules<T>,
+  priced: Priced<T>,
+  expr: Expr<T>,
+  signature: Signature<T>,
+  done: List<Typed<T>>,
+) {
+  spec written = expr.arguments()
+  spec parameters = signature.parameters
+
+  require rules.is_priced(priced, expr)
+  require rules.is_best_step(:call(signature), expr, priced, signature.returns)
+  require done.size <= written.size
+  require every at in 0..done.size { rules.is_typing(done[at], written[at], parameters[at]) }
+  require total_score(done) == lowest_total(parameters, priced.arguments, done.size)
+  decreases written.size - done.size
+
+  claim rules.is_taken(:call(signature), expr, priced)
+
+  if done.size == written.size {
+    top_is_taken(rules, priced, expr, :call(signature, done))
+    return
+  }
+
+  below = priced.arguments[done.size]
+  prove every next: Typed<T> {
+    if rules.attains(next, written[done.size], below, parameters[done.size]) {
+      rules.is_taken(:call(signature), expr, priced)
+    }
+  } by {
+    call_is_taken(rules, priced, expr, signature, done + [next])
+  }
+
+  unfold rules.has_typing_at_score(
+    written[done.size],
+    parameters[done.size],
+    below.scores[parameters[done.size]],
+  )
+}
+
+proof fn disagreement_is_tie<T: Key + Copy + Owned>(
+  rules: Rules<T>,
+  priced: Priced<T>,
+  expr: Expr<T>,
+  target: T,
+  first: Typed<T>,
+  second: Typed<T>,
+  path: [Size],
+) {
+  require rules.is_priced(priced, expr), first.disagrees_at(second, path)
+  require rules.attains(first, expr, priced, target), rules.attains(second, expr, priced, target)
+  claim rules.is_tie(expr, target, path)
+
+  attaining_is_best(rules, priced, expr, target)
+}
+
+proof fn two_steps_tie<T: Key + Copy + Owned>(
+  rules: Rules<T>,
+  priced: Priced<T>,
+  expr: Expr<T>,
+  target: T,
+  step: Step<T>,
+  other: Step<T>,
+) {
+  require rules.is_priced(priced, expr), step != other
+  require rules.is_best_step(step, expr, priced, target),
+    rules.is_best_step(other, expr, priced, target)
+  claim rules.is_tie(expr, target, [])
+
+  step_is_taken(rules, priced, expr, step)
+  step_is_taken(rules, priced, expr, other)
+  prove every first: Typed<T> {
+    every second: Typed<T> {
+      if rules.attains(first, expr, priced, target)
+          and rules.attains(second, expr, priced, target)
+          and first.top() != second.top() {
+        rules.is_tie(expr, target, [])
+      }
+    }
+  } by {
+    disagreement_is_tie(rules, priced, expr, target, first, second, [])
+  }
+
+  unfold rules.is_taken(step, expr, priced)
+  unfold rules.is_taken(other, expr, priced)
+}
+
+// A conversion that every best typing ends with changes no tie.
+proof fn conversion_keeps_ties<T: Key + Copy + Owned>(
+  rules: Rules<T>,
+  priced: Priced<T>,
+  expr: Expr<T>,
+  conversion: Conversion<T>,
+) {
+  require rules.is_priced(priced, expr), rules.is_only_step(:convert(conversion), expr, priced)
+  claim rules.have_same_ties(expr, conversion.to, conversion.from)
+
+  prove every path: List<Size> {
+    rules.is_tie(expr, conversion.to, path) == rules.is_tie(expr, conversion.from, path)
+  } by {
+    tie_under_conversion(rules, priced, expr, conversion, path)
+  }
+}
+
+proof fn tie_under_conversion<T: Key + Copy + Owned>(
+  rules: Rules<T>,
+  priced: Priced<T>,
+  expr: Expr<T>,
+  conversion: Conversion<T>,
+  path: [Size],
+) {
+  require rules.is_priced(priced, expr), rules.is_only_step(:convert(conversion), expr, priced)
+  claim rules.is_tie(expr, conversion.to, path) == rules.is_tie(expr, conversion.from, path)
+
+  prove every first: Typed<T> {
+    every second: Typed<T> {
+      if rules.is_best(first, expr, conversion.from)
+          and rules.is_best(second, expr, conversion.from)
+          and first.disagrees_at(second, path) {
+        rules.is_tie(expr, conversion.to, path)
+      }
+    }
+  } by {
+    attaining_is_best(rules, priced, expr, conversion.from)
+    disagreement_is_tie(
+      rules,
+      priced,
+      expr,
+      conversion.to,
+      :convert(conversion, first),
+      :convert(conversion, second),
+      path,
+    )
+  }
+
+  prove every first: Typed<T> {
+    every second: Typed<T> {
+      if rules.is_best(first, expr, conversion.to)
+          and rules.is_best(second, expr, conversion.to)
+          and first.disagrees_at(second, path) {
+        rules.is_tie(expr, conversion.from, path)
+      }
+    }
+  } by {
+    attaining_is_best(rules, priced, expr, conversion.to)
+    parts_attain(rules, priced, first, expr, conversion.to)
+    parts_attain(rules, priced, second, expr, conversion.to)
+    if first is :convert(_, inner) and second is :convert(_, its_inner) {
+      disagreement_is_tie(rules, priced, expr, conversion.from, inner, its_inner, path)
+    }
+  }
+
+  unfold rules.is_tie(expr, conversion.to, path)
+  unfold rules.is_tie(expr, conversion.from, path)
+}
+
+// Whether the path goes into one of the call's arguments, and leads to a tie of that argument's.
+spec fn Rules.is_tie_below(self, expr: Expr<T>, signature: Signature<T>, path: [Size]) -> Bool {
+  path.first() is some(at)
+    and at < expr.arguments().size
+    and at < signature.parameters.size
+    and @is_tie(expr.arguments()[at], signature.parameters[at], path[1..])
+}
+
+// If all best typings have the same leaf or call at their top, the only ties are the arguments'.
+proof fn ties_are_below<T: Key + Copy + Owned>(
+  rules: Rules<T>,
+  priced: Priced<T>,
+  expr: Expr<T>,
+  step: Step<T>,
+) {
+  require rules.is_priced(priced, expr),
+    rules.is_only_step(step, expr, priced),
+    step is not :convert(_)
+  claim every path: List<Size> {
+    rules.is_tie(expr, step.result_type(), path)
+      == (step is :call(signature) and rules.is_tie_below(expr, signature, path))
+  } by {
+    tie_is_below(rules, priced, expr, step, path)
+    if step is :call(signature) and rules.is_tie_below(expr, signature, path) {
+      tie_rises(rules, priced, expr, signature, path)
+    }
+  }
+}
+
+proof fn tie_is_below<T: Key + Copy + Owned>(
+  rules: Rules<T>,
+  priced: Priced<T>,
+  expr: Expr<T>,
+  step: Step<T>,
+  path: [Size],
+) {
+  spec target = step.result_type()
+
+  require rules.is_priced(priced, expr),
+    rules.is_only_step(step, expr, priced),
+    step is not :convert(_)
+
+  claim if rules.is_tie(expr, target, path) {
+    step is :call(signature) and rules.is_tie_below(expr, signature, path)
+  }
+
+  prove every first: Typed<T> {
+    every second: Typed<T> {
+      if rules.is_best(first, expr, target)
+          and rules.is_best(second, expr, target)
+          and first.disagrees_at(second, path) {
+        step is :call(signature) and rules.is_tie_below(expr, signature, path)
+      }
+    }
+  } by {
+    attaining_is_best(rules, priced, expr, target)
+    parts_attain(rules, priced, first, expr, target)
+    parts_attain(rules, priced, second, expr, target)
+    if first is :call(signature, arguments)
+        and second is :call(_, its_arguments)
+        and path.first() is some(at)
+        and at < arguments.size {
+      disagreement_is_tie(
+        rules,
+        priced.arguments[at],
+        expr.arguments()[at],
+        signature.parameters[at],
+        arguments[at],
+        its_arguments[at],
+        path[1..],
+      )
+    }
+  }
+
+  unfold rules.is_tie(expr, target, path)
+}
+
+// Any best typing of an argument can replace another in a best typing of its call.
+proof fn argument_is_replaced<T: Key + Copy + Owned>(
+  rules: Rules<T>,
+  priced: Priced<T>,
+  expr: Expr<T>,
+  signature: Signature<T>,
+  arguments: List<Typed<T>>,
+  at: Int,
+  chosen: Typed<T>,
+) {
+  require rules.is_priced(priced, expr),
+    rules.attains(:call(signature, arguments), expr, priced, signature.returns)
+  require 0 <= at < arguments.size
+  require rules.is_best(chosen, expr.arguments()[at], signature.parameters[at])
+  claim rules.attains(
+    :call(signature, arguments.with_item_at(at, chosen)),
+    expr,
+    priced,
+    signature.returns,
+  )
+
+  attaining_is_best(rules, priced.arguments[at], expr.arguments()[at], signature.parameters[at])
+  parts_attain(rules, priced, :call(signature, arguments), expr, signature.returns)
+  prove chosen.score() == arguments[at].score()
+  prove total_score(arguments.with_item_at(at, chosen)) == total_score(arguments)
+}
+
+proof fn tie_rises<T: Key + Copy + Owned>(
+  rules: Rules<T>,
+  priced: Priced<T>,
+  expr: Expr<T>,
+  signature: Signature<T>,
+  path: [Size],
+) {
+  spec target = signature.returns
+
+  require rules.is_priced(priced, expr), rules.is_best_step(:call(signature), expr, priced, target)
+  require rules.is_tie_below(expr, signature, path)
+
+  claim rules.is_tie(expr, target, path)
+
+  at = path[0]
+  argument = expr.arguments()[at]
+  parameter = signature.parameters[at]
+  step_is_taken(rules, priced, expr, :call(signature))
+  prove every tree: Typed<T> {
+    every first: Typed<T> {
+      every second: Typed<T> {
+        if rules.attains(tree, expr, priced, target)
+            and tree.top() == :call(signature)
+            and rules.is_best(first, argument, parameter)
+            and rules.is_best(second, argument, parameter)
+            and first.disagrees_at(second, path[1..]) {
+          rules.is_tie(expr, target, path)
+        }
+      }
+    }
+  } by {
+    if tree is :call(_, arguments) {
+      argument_is_replaced(rules, priced, expr, signature, arguments, at, first)
+      argument_is_replaced(rules, priced, expr, signature, arguments, at, second)
+      disagreement_is_tie(
+        rules,
+        priced,
+        expr,
+        target,
+        :call(signature, arguments.with_item_at(at, first)),
+        :call(signature, arguments.with_item_at(at, second)),
+        path,
+      )
+    }
+  }
+
+  unfold rules.is_taken(:call(signature), expr, priced)
+  unfold rules.is_tie(argument, parameter, path[1..])
+}
