@@ -8,7 +8,8 @@ pub module
 import graph { Graph }
 
 part parts/trees, parts/rules, parts/costs, parts/choices, parts/ties, parts/places, parts/untypable
-part parts/meaning, parts/lemmas, parts/depth_lemmas, parts/reason_lemmas, parts/place_lemmas
+part parts/meaning, parts/lemmas, parts/depth_lemmas, parts/reason_lemmas
+part parts/place_lemmas, parts/signature_lemmas
 
 // Trees are walked by recursion, so one with more levels than a call's `level_limit` fails with
 // TooDeep. This default suits a native program. JavaScript, Wasm or a thread with a small stack
@@ -118,6 +119,11 @@ pub fn Rules.ties(self, expr: Expr<T>, wanted: T, level_limit: Int = max_levels)
   }
 
   claim if succeeds { are_in_order(result) }
+  claim if succeeds {
+    every place in result {
+      @lists_signatures(place.signatures, expr, wanted, place.path)
+    }
+  }
 
   priced = @price(expr, level_limit)
   proof attaining_is_best(self, priced, expr, wanted)

@@ -159,6 +159,38 @@ pub spec fn Rules.is_tie(self, expr: Expr<T>, wanted: T, path: [Size]) -> Bool {
   }
 }
 
+// Whether some best typing uses the signature at the node that the path leads to.
+pub spec fn Rules.is_used(
+  self,
+  expr: Expr<T>,
+  wanted: T,
+  path: [Size],
+  signature: Signature<T>,
+) -> Bool {
+  opaque
+  any tree: Typed<T> {
+    @is_best(tree, expr, wanted) and tree.signature_at(path) == signature
+  }
+}
+
+// Whether the list has each signature that some best typing uses at that node, once, and no other.
+pub spec fn Rules.lists_signatures(
+  self,
+  signatures: [Signature<T>],
+  expr: Expr<T>,
+  wanted: T,
+  path: [Size],
+) -> Bool {
+  are_distinct(signatures)
+    and every each: Signature<T> { signatures.has(each) == @is_used(expr, wanted, path, each) }
+}
+
+pub spec fn are_distinct<T: Key + Copy + Owned>(signatures: [Signature<T>]) -> Bool {
+  every later in 0..signatures.size {
+    every earlier in 0..later { signatures[earlier] != signatures[later] }
+  }
+}
+
 // Whether the first path's node is read before the second's, and neither is inside the other.
 pub spec fn is_left_of(left: [Size], right: [Size]) -> Bool {
   any fork in 0..min(left.size, right.size) {

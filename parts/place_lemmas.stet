@@ -19,6 +19,7 @@ spec fn Rules.is_place(self, place: Place<T>, above: [Size], expr: Expr<T>, targ
   above.is_prefix_of(place.path)
     and expr.leads_to(place.path[above.size..], place.subtree)
     and @is_tie(expr, target, place.path[above.size..])
+    and @lists_signatures(place.signatures, expr, target, place.path[above.size..])
 }
 
 spec fn Rules.are_covered(

@@ -56,6 +56,7 @@ fn Rules.add_places(
       every earlier in start..later { is_left_of(places[earlier].path, places[later].path) }
     }
 
+    proof uses_are_below(self, priced, expr, signature, at)
     path.push(at)
     @add_places(argument, priced.arguments[at], signature.parameters[at], edit path, edit places)
     _ = path.pop()
@@ -71,11 +72,13 @@ fn Rules.agreed_step(self, expr: Expr<T>, priced: Priced<T>, target: T) -> Step<
     some(step) => step is not :convert(_)
       and @is_only_step(step, expr, priced)
       and @have_same_ties(expr, target, step.result_type())
+      and @have_same_uses(expr, target, step.result_type())
   }
 
   var current = copy target
   loop {
     invariant priced.scores.has(current) and @have_same_ties(expr, target, current)
+    invariant @have_same_uses(expr, target, current)
 
     var steps = @best_steps(expr, priced, current)
     step = steps.pop() else panic("a type that has a score was reached by some step")
@@ -86,17 +89,38 @@ fn Rules.agreed_step(self, expr: Expr<T>, priced: Priced<T>, target: T) -> Step<
 
     :convert(conversion) = step else return step
     proof conversion_keeps_ties(self, priced, expr, conversion)
+    proof conversion_keeps_uses(self, priced, expr, conversion)
     current = conversion.from
   }
 }
 
 // The signatures that the best ways to give the node the target type use there.
 fn Rules.best_signatures(self, expr: Expr<T>, priced: Priced<T>, target: T) -> List<Signature<T>> {
-  :call(operator, _) = expr.node else return []
+  proved require @is_priced(priced, expr), priced.scores.has(target)
+  claim @lists_signatures(result, expr, target, [])
+
   sources = @best_sources(expr, priced, target)
+  prove every each: Signature<T> {
+    @is_used(expr, target, [], each) == @is_best_call(each, expr, priced, sources)
+  } by {
+    best_call_is_used(self, priced, expr, sources, target, each)
+  }
+
+  :call(operator, _) = expr.node else return []
+  declarations = @signatures_of(operator)
 
   var used = Map<Pin<T>, Signature<T>>()
-  for signature in @signatures_of(operator) {
+  for at, signature in declarations {
+    invariant every pin, each in used {
+      pin.names(each) and @is_best_call(each, expr, priced, sources)
+    }
+
+    invariant every done in 0..at {
+      if @is_best_call(declarations[done], expr, priced, sources) {
+        used.has(declarations[done].pin())
+      }
+    }
+
     if sources.has(signature.returns)
         and expr.admits(signature)
         and signature.score(priced.arguments) == priced.scores[signature.returns] {
@@ -106,7 +130,19 @@ fn Rules.best_signatures(self, expr: Expr<T>, priced: Priced<T>, target: T) -> L
 
   // A signature's first declaration may have a higher rank than the one that's used.
   var ordered = List<Signature<T>>()
-  for declared in @signatures_of(operator) {
+  for at, declared in declarations {
+    invariant every pin, each in used {
+      pin.names(each) and @is_best_call(each, expr, priced, sources) and not ordered.has(each)
+    }
+
+    invariant are_distinct(ordered)
+      and every each in ordered { @is_best_call(each, expr, priced, sources) }
+    invariant every each in 0..declarations.size {
+      if @is_best_call(declarations[each], expr, priced, sources) {
+        ordered.has(declarations[each]) or each >= at and used.has(declarations[each].pin())
+      }
+    }
+
     if used.swap_remove(declared.pin()) is some(signature) { ordered.push(signature) }
   }
 
@@ -117,10 +153,37 @@ fn Signature.pin(self) -> Pin<T> { Pin { parameters: @parameters, returns: @retu
 
 // The types that the node's value has at some point, in the best ways to give it the target type.
 fn Rules.best_sources(self, expr: Expr<T>, priced: Priced<T>, target: T) -> Set<T> {
+  proved require @is_priced(priced, expr), priced.scores.has(target)
+  claim result.has(target) and every each in result {
+    priced.scores.has(each)
+      and @feeds(expr, each, target)
+      and @has_sources(result, expr, priced, each)
+  }
+
   var sources = Set.of([target]), waiting: List<T> = [target]
   while waiting.pop() is some(current) {
-    for step in @best_steps(expr, priced, current) {
+    invariant sources.has(target) and every each in waiting { sources.has(each) }
+    invariant every each in sources { priced.scores.has(each) and @feeds(expr, each, target) }
+    invariant every each in sources {
+      waiting.has(each) or @has_sources(sources, expr, priced, each)
+    }
+
+    steps = @best_steps(expr, priced, current)
+    for at, step in steps {
+      invariant sources.has(target)
+        and sources.has(current)
+        and every each in waiting { sources.has(each) }
+      invariant every each in sources { priced.scores.has(each) and @feeds(expr, each, target) }
+      invariant every each in sources {
+        each == current or waiting.has(each) or @has_sources(sources, expr, priced, each)
+      }
+
+      invariant every done in 0..at {
+        if steps[done] is :convert(each) { sources.has(each.from) }
+      }
+
       if step is :convert(conversion) and sources.add(conversion.from) {
+        proof conversion_feeds(self, priced, expr, conversion)
         waiting.push(conversion.from)
       }
     }
