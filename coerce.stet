@@ -100,6 +100,8 @@ pub fn Rules.resolve(self, expr: Expr<T>, wanted: T, level_limit: Int = max_leve
 // own levels count toward the limit.
 pub fn Rules.ties(self, expr: Expr<T>, wanted: T, level_limit: Int = max_levels) -> List<Place<T>>
     fails TooDeep {
+  claim terminates
+  claim never panics except [add, "deep recursion"]
   claim succeeds == expr.is_within(level_limit)
 
   // Every listed place is a real tie.

@@ -411,3 +411,77 @@ proof fn tie_rises<T: Key + Copy + Owned>(
   unfold rules.is_taken(:call(signature), expr, priced)
   unfold rules.is_tie(argument, parameter, path[1..])
 }
+
+// Whether each best typing of the outer type has more conversions than one of the inner type.
+spec fn Rules.is_outside(self, expr: Expr<T>, priced: Priced<T>, outer: T, inner: T) -> Bool {
+  opaque
+  every tree: Typed<T> {
+    if @attains(tree, expr, priced, outer) {
+      any shorter: Typed<T> {
+        @attains(shorter, expr, priced, inner)
+          and shorter.conversions_at([]).size < tree.conversions_at([]).size
+      }
+    }
+  }
+}
+
+// A best typing is finite, so the conversions that they all share never lead back to a type.
+proof fn conversion_leads_inward<T: Key + Copy + Owned>(
+  rules: Rules<T>,
+  priced: Priced<T>,
+  expr: Expr<T>,
+  conversion: Conversion<T>,
+) {
+  require rules.is_priced(priced, expr), rules.is_only_step(:convert(conversion), expr, priced)
+  claim rules.is_outside(expr, priced, conversion.to, conversion.from)
+  claim every outer: T {
+    if rules.is_outside(expr, priced, outer, conversion.to) {
+      rules.is_outside(expr, priced, outer, conversion.from)
+    }
+  }
+
+  claim not rules.is_outside(expr, priced, conversion.from, conversion.from)
+
+  prove every tree: Typed<T> {
+    if rules.attains(tree, expr, priced, conversion.to) {
+      tree is :convert(_, inner)
+        and rules.attains(inner, expr, priced, conversion.from)
+        and inner.conversions_at([]).size < tree.conversions_at([]).size
+    }
+  } by {
+    parts_attain(rules, priced, tree, expr, conversion.to)
+  }
+
+  prove every tree: Typed<T> {
+    if rules.attains(tree, expr, priced, conversion.from) {
+      not rules.is_outside(expr, priced, conversion.from, conversion.from)
+    }
+  } by {
+    not_outside_itself(rules, priced, expr, conversion.from, tree)
+  }
+
+  unfold rules.has_typing_at_score(expr, conversion.from, priced.scores[conversion.from])
+}
+
+proof fn not_outside_itself<T: Key + Copy + Owned>(
+  rules: Rules<T>,
+  priced: Priced<T>,
+  expr: Expr<T>,
+  target: T,
+  tree: Typed<T>,
+) {
+  require rules.attains(tree, expr, priced, target)
+  decreases tree.conversions_at([]).size
+  claim not rules.is_outside(expr, priced, target, target)
+
+  prove every shorter: Typed<T> {
+    if rules.attains(shorter, expr, priced, target)
+        and shorter.conversions_at([]).size < tree.conversions_at([]).size {
+      not rules.is_outside(expr, priced, target, target)
+    }
+  } by {
+    not_outside_itself(rules, priced, expr, target, shorter)
+  }
+
+  unfold rules.is_outside(expr, priced, target, target)
+}

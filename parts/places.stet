@@ -76,11 +76,21 @@ fn Rules.agreed_step(self, expr: Expr<T>, priced: Priced<T>, target: T) -> Step<
   }
 
   var current = copy target
+  spec var unseen = SpecMap.of(priced.scores)
   loop {
+    decreases unseen.size()
+    invariant unseen.has(current)
+    invariant every each, _ in priced.scores {
+      unseen.has(each) or @is_outside(expr, priced, each, current)
+    }
+
     invariant priced.scores.has(current) and @have_same_ties(expr, target, current)
     invariant @have_same_uses(expr, target, current)
 
     var steps = @best_steps(expr, priced, current)
+
+    // No claim needs this step, but it shows that the panic below can't happen.
+    prove not steps.is_empty() by { some_step_is_best(self, priced, expr, current) }
     step = steps.pop() else panic("a type that has a score was reached by some step")
     if steps.first_where(each => each != step) is some(other) {
       proof two_steps_tie(self, priced, expr, current, step, other)
@@ -90,6 +100,8 @@ fn Rules.agreed_step(self, expr: Expr<T>, priced: Priced<T>, target: T) -> Step<
     :convert(conversion) = step else return step
     proof conversion_keeps_ties(self, priced, expr, conversion)
     proof conversion_keeps_uses(self, priced, expr, conversion)
+    proof conversion_leads_inward(self, priced, expr, conversion)
+    spec unseen = unseen.without(current)
     current = conversion.from
   }
 }
@@ -161,7 +173,10 @@ fn Rules.best_sources(self, expr: Expr<T>, priced: Priced<T>, target: T) -> Set<
   }
 
   var sources = Set.of([target]), waiting: List<T> = [target]
+  spec var unseen = SpecMap.of(priced.scores)
   while waiting.pop() is some(current) {
+    decreases unseen.size() + waiting.size
+    invariant every each, _ in priced.scores { sources.has(each) or unseen.has(each) }
     invariant sources.has(target) and every each in waiting { sources.has(each) }
     invariant every each in sources { priced.scores.has(each) and @feeds(expr, each, target) }
     invariant every each in sources {
@@ -169,7 +184,10 @@ fn Rules.best_sources(self, expr: Expr<T>, priced: Priced<T>, target: T) -> Set<
     }
 
     steps = @best_steps(expr, priced, current)
+    spec left = unseen.size() + waiting.size
     for at, step in steps {
+      invariant unseen.size() + waiting.size == left
+      invariant every each, _ in priced.scores { sources.has(each) or unseen.has(each) }
       invariant sources.has(target)
         and sources.has(current)
         and every each in waiting { sources.has(each) }
@@ -184,6 +202,7 @@ fn Rules.best_sources(self, expr: Expr<T>, priced: Priced<T>, target: T) -> Set<
 
       if step is :convert(conversion) and sources.add(conversion.from) {
         proof conversion_feeds(self, priced, expr, conversion)
+        spec unseen = unseen.without(conversion.from)
         waiting.push(conversion.from)
       }
     }
