@@ -1,4 +1,4 @@
-// Types a few spreadsheet formulas, and shows each of the three outcomes.
+// Types a few spreadsheet formulas, shows each of the three outcomes, and settles a tie.
 
 import coerce { Conversion, Expr, Rules, Signature, call, leaf }
 
@@ -43,5 +43,21 @@ fn main() {
   show(rules, call("+", [start, days.allowing_loss()]), :date)
 
   // The count could be converted before or after abs, at the same cost.
-  show(rules, call("*", [call("abs", [count]), price]), :decimal)
+  magnitude = call("abs", [count])
+  tied = call("*", [magnitude, price])
+  show(rules, tied, :decimal)
+
+  // An editor can mark each tie, and offer its signatures for the formula's writer to pin.
+  for place in rules.ties(tied, :decimal) {
+    Console.print(
+      "{place.subtree} at {place.path} can return {place.signatures.map(each => each.returns)}\n"
+    )
+  }
+
+  show(rules, call("*", [magnitude.pinned([:decimal], :decimal), price]), :decimal)
+
+  // Or the language's designer can prefer whole numbers everywhere, by ranking decimals higher.
+  ranked =
+    signatures.map(each => Signature { ..each, rank: if each.returns == :decimal { 1 } else { 0 } })
+  show(Rules.new(ranked, conversions), tied, :decimal)
 }

@@ -18,5 +18,13 @@ test "the demo shows each outcome" {
     abs(count) is ambiguous, as these both cost 1:
       *(abs(count: whole): whole -> decimal, price: decimal): decimal
       *(abs(count: whole -> decimal): decimal, price: decimal): decimal
+
+    abs(count) at [0] can return [whole, decimal]
+
+    *(abs(count), price) as decimal
+    *(abs(count: whole -> decimal): decimal, price: decimal): decimal costs 1
+
+    *(abs(count), price) as decimal
+    *(abs(count: whole): whole -> decimal, price: decimal): decimal costs 1
     """
 }
