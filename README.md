@@ -1,5 +1,5 @@
 # coerce
-A Stet package that rewrites a mixed-type expression tree with every conversion made explicit. You supply your types, operator signatures, conversion costs and the result type that you want. It returns the cheapest typing of the whole tree, or two that tie, or the smallest subtree that can't be typed.
+A Stet package that rewrites a mixed-type expression tree with every conversion made explicit. You supply your types, operator signatures, conversion costs and the result type that you want. It returns the cheapest typing of the whole tree, or two that tie, or the smallest subtree that can't be typed. Ties can be listed, and settled by ranks or pins.
 
 Add it to a program with `stet add PATH_TO_THIS_FOLDER local/coerce`.
 
@@ -38,6 +38,48 @@ can't type *(count, price): it can be decimal or text, but not whole
 ```
 demo/main.stet is a longer program, which shows an ambiguity too.
 
+## Settling ties
+In `-qty * price`, the quantity can be converted before or after it's negated, at the same cost. A language's designer can settle that once, with a rank, and a formula's writer can choose at one call, with a pin.
+
+```stet
+import local/coerce { Conversion, Rules, Signature, call, leaf }
+
+type Kind = whole | decimal
+
+fn language(decimal_rank: u32) -> Rules<Kind> {
+  Rules.new(
+    [
+      Signature { operator: "neg", parameters: [:whole], returns: :whole },
+      Signature { operator: "neg", parameters: [:decimal], returns: :decimal, rank: decimal_rank },
+      Signature { operator: "*", parameters: [:decimal, :decimal], returns: :decimal },
+    ],
+    [Conversion { from: :whole, to: :decimal, cost: 1 }],
+  )
+}
+
+fn main() {
+  negated = call("neg", [leaf("qty", Kind.whole)])
+  price = leaf("price", Kind.decimal)
+  total = call("*", [negated, price])
+  for place in language(0).ties(total, :decimal) {
+    Console.print("tied: {place.subtree} at {place.path}, with {place.signatures.size} signatures")
+  }
+
+  if language(1).resolve(total, :decimal) is :typed(tree) { Console.print("ranked: {tree}") }
+
+  pinned = call("*", [negated.pinned([:decimal], :decimal), price])
+  if language(0).resolve(pinned, :decimal) is :typed(tree) { Console.print("pinned: {tree}") }
+}
+```
+```text
+tied: neg(qty) at [0], with 2 signatures
+ranked: *(neg(qty: whole): whole -> decimal, price: decimal): decimal
+pinned: *(neg(qty: whole -> decimal): decimal, price: decimal): decimal
+```
+- **A rank** goes on a signature or a conversion, and is 0 unless given. A typing's rank is the sum of theirs, counted at each use. The *best* typings have the lowest cost and, among those, the lowest rank. A rank never shows in a cost or in printed text.
+- **A pin** gives the parameter types and the result type of one signature of a call's operator. Only typings that use that signature there count, even if they cost more. The call's arguments and its value are converted as usual, and a pin allows no loss.
+- **A place** is a node where the best typings use different signatures, or convert its value differently. It has its `path`, its `subtree`, and the `signatures` that best typings use there, in the order first declared. Pinning one of those keeps the cost and the rank, and may uncover a tie inside. A pin doesn't choose between chains of conversions, so a tie between those takes a rank.
+
 ## Using it
 Your types can be a variant, as above, or Text or any other key.
 
@@ -46,49 +88,59 @@ Your types can be a variant, as above, or Text or any other key.
 | `Rules.new(signatures, conversions)` | Indexes a language, once for all its expressions. It fails with `FreeLoop` if conversions that cost 0 lead around in a loop. |
 | `leaf(label, type)`, `call(operator, arguments)` | Build an `Expr`. |
 | `expr.allowing_loss()` | Lets that node's value go through lossy conversions. Its arguments aren't affected. |
+| `expr.pinned(parameters, returns)` | Pins a call to one signature of its operator. It fails with `PinnedLeaf` on a leaf. |
 | `rules.resolve(expr, wanted)` | Returns one of the three outcomes below. |
+| `rules.ties(expr, wanted)` | Lists each `Place` that isn't inside another, in reading order. The list is empty if the expression is typed or refused, and otherwise begins with the place that `resolve` reports. |
 | `rules.costs(expr)` | Returns each type that the expression can be given, with its lowest cost. |
 
 | Outcome | What it holds |
 |-|-|
 | `:typed(tree)` | A `Typed` tree of `:leaf(label, type)`, `:call(signature, arguments)` and `:convert(conversion, inner)`, ready to evaluate. It has `cost()` and `result_type()`. |
-| `:ambiguous(tie)` | Two cheapest typings, `first` and `second`, and the `subtree` where they differ, with its `path`. |
+| `:ambiguous(tie)` | Two best typings, `first` and `second`, and the `subtree` where they differ, with its `path`. |
 | `:untypable(problem)` | The `subtree` to blame, with its `path`, and a `reason`. |
 
 - A path is the position of an argument at each level from the root, so you can follow it through your own syntax tree to a place in the source.
-- A reason is `:unknown_operator`, `:wrong_argument_count`, `:no_signature_fits` with the types that each argument can have, or `:not_wanted_type` with the types that the whole expression can have.
-- Conversions chain, and each step is a node of its own. A cost is a `u32`.
+- A reason is `:unknown_operator`, `:wrong_argument_count`, `:no_signature_fits` with the types that each argument can have, or `:not_wanted_type` with the types that the whole expression can have. For a pinned call, `:no_signature_fits` is replaced by `:undeclared_pin` with the pin, or `:pin_does_not_fit` with the pin and the types that each argument can have.
+- Conversions chain, and each step is a node of its own. A cost is a `u32`, and so is a rank.
 - For a literal that could be several types, use an operator with no parameters and a signature for each. For an operator with a varying number of arguments, declare a signature for each number.
-- A tree can have 4,096 levels (`max_levels`), counting the conversions that are inserted. A deeper one fails with `TooDeep`, and so does a tie if either of the typings that it would show is deeper. A refusal and `costs` insert nothing, so only the expression's own levels count.
-- `resolve` and `costs` take a `level_limit` that replaces the 4,096. **In JavaScript, in Wasm, or on a thread whose stack is 1 MiB or less, lower it,** as in `rules.resolve(expr, wanted, level_limit: 256)`. Otherwise a deep tree runs out of stack there, and panics.
-- Time and memory grow with the number of nodes, times the size of the language. The signatures of a node's operator and the conversions to its type are all looked at, even those that it can't use, and again for each conversion that's inserted. A million nodes over four types take about a second and 400 MB.
+- A tree can have 4,096 levels (`max_levels`), counting the conversions that are inserted. A deeper one fails with `TooDeep`, and so does a tie if either of the typings that it would show is deeper. A refusal, `ties` and `costs` insert nothing, so only the expression's own levels count.
+- `resolve`, `ties` and `costs` take a `level_limit` that replaces the 4,096. **In JavaScript, in Wasm, or on a thread whose stack is 1 MiB or less, lower it,** as in `rules.resolve(expr, wanted, level_limit: 256)`. Otherwise a deep tree runs out of stack there, and panics.
+- Time and memory grow with the number of nodes, times the size of the language. The signatures of a node's operator and the conversions to its type are all looked at, even those that it can't use, and again for each conversion that's inserted. A million nodes over four types take about a second and 500 MB. `ties` takes about as long as `resolve`, and each place has its own copy of its path and its subtree.
 
 ## What's proved
-For any rules and any expression, `resolve` and `costs` finish, and don't panic, apart from the two checks at run time below.
-- `costs` fails with `TooDeep` exactly when the expression has more levels than the limit.
-- `resolve` fails then too, and otherwise only if a cheapest typing has more. No typing that it returns has more.
+For any rules and any expression, `resolve`, `ties` and `costs` finish, and don't panic, apart from the two checks at run time below.
+- `costs` and `ties` fail with `TooDeep` exactly when the expression has more levels than the limit.
+- `resolve` fails then too, and otherwise only if a best typing has more. No typing that it returns has more.
 
-Whenever `resolve` returns:
+Below, a typing has to keep the expression's pins. Whenever `resolve` returns:
 - A typed tree is your expression with only declared conversions added. Every operator receives exactly the types that it declares, and the root has the wanted type.
 - A lossy conversion appears only at a node that allows it.
-- Every other typing costs more than the one that's returned as typed.
-- An ambiguity shows two different typings that both follow these rules, and no typing costs less than either.
+- A pinned call has exactly its pinned signature.
+- Every other typing costs more than the one that's returned as typed, or costs the same and has a higher rank.
+- An ambiguity shows two different typings that both follow these rules, and both are best ones.
 - Its path leads to its subtree. The two typings differ at that node, and nowhere outside its subtree. It's the first tie in reading order, with a call coming before its arguments.
 - An expression is refused only if it has no typing of the wanted type. The subtree that's blamed has no typing of any type, and every subtree with fewer nodes has one. If every subtree has one, the whole expression is blamed.
 - A refusal's path leads to its subtree, which is the leftmost if several are equally small.
-- Its reason is true. An operator is called unknown just when it has no signature, and the number of arguments is blamed just when it has signatures but none takes that many. Each list of types has exactly those that are possible, once each, with the cheapest first.
+- Its reason is true. An operator is called unknown just when it has no signature, and the number of arguments is blamed just when it has signatures but none takes that many. Otherwise a pinned call gives its pin, which is called undeclared just when its operator has no such signature. Each list of types has exactly those that are possible, once each, with the cheapest first.
 
-It's also proved that `Rules.new`, when it returns, keeps exactly the rules that it's given, apart from conversions of a type to itself, that `costs` returns the lowest cost of each type that's possible and no others, and that `cost()` is the total of a tree's conversions. The claims are in coerce.stet, parts/rules.stet and parts/trees.stet, and the words that they use are defined in parts/meaning.stet. The proofs are checked with Text and Int as the types' names, and those of `Rules.new` and `resolve` with the demo's variant too. They aren't checked for every possible key.
+Whenever `ties` returns:
+- Each place's path leads to its subtree, and two best typings disagree there.
+- Wherever two best typings disagree, that's at or inside a listed place.
+- The places are in reading order, and none is inside another.
+- A place has each signature that some best typing uses there, once, and no other.
+
+It's also proved that `Rules.new`, when it returns, keeps exactly the rules that it's given, apart from conversions of a type to itself, that `costs` returns the lowest cost of each type that's possible and no others, and that `cost()` is the total of a tree's conversions. The claims are in coerce.stet, parts/rules.stet and parts/trees.stet, and the words that they use are defined in parts/meaning.stet. The proofs are checked with Text and Int as the types' names, and those of `Rules.new`, `resolve` and `ties` with the demo's variant too. They aren't checked for every possible key.
 
 ## What's only tested
 - That `Rules.new` finishes, refuses free loops and nothing else, and names a real loop.
-- The printed text, and the helpers `leaf`, `call`, `allowing_loss` and `result_type`.
+- The order of a place's signatures, that pinning one keeps the cost and the rank, and that the first place is the one that `resolve` reports.
+- The printed text, and the helpers `leaf`, `call`, `allowing_loss`, `pinned` and `result_type`.
 - Speed. The proofs don't say how long a call takes.
 
-tests/model.tests compares the package with a list of every typing, on random languages, and tries every way to join four types for free. tests/depth.tests tries each outcome on both sides of the depth limit, and test/small_stack.sh does so as JavaScript and as Wasm. test/large.stet runs large and deep trees, and languages with many routes to a type, each under a limit on CPU time. Memory was only measured by hand.
+tests/model.tests compares the package with a list of every typing, on random languages with and without ranks and pins, and tries every way to join four types for free. tests/depth.tests tries each outcome on both sides of the depth limit, and test/small_stack.sh does so as JavaScript and as Wasm. test/large.stet runs large and deep trees, formulas with many ties, and languages with many routes to a type, each under a limit on CPU time. Memory was only measured by hand.
 
 ## What's checked at run time
 - A total that doesn't fit in 64 bits panics. That takes a tree of more than two billion nodes and conversions.
 - Running out of stack panics. It's tested that 4,096 levels fit in a native program and its tasks, and that 256 fit in JavaScript and Wasm under Node. Browsers haven't been tried. A very large value for a type, such as an array of hundreds of numbers, makes each level take more stack. The limit doesn't cover a `Typed` tree that you build yourself, and then print or call `cost()` on.
 
-The indexes in `Rules.new` are checked at run time too.
+The indexes in `Rules.new` are checked at run time too, and so is an `Expr` that you build or edit by its fields: giving a leaf a `pin` that way panics.
