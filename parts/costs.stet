@@ -72,8 +72,6 @@ fn Signature.score(self, arguments: [Priced<T>]) -> Score? {
 
   var total: Score = (0, 0)
   for at, parameter in @parameters {
-    invariant total == lowest_total(@parameters, arguments, at)
-
     total = add_scores(total, try arguments[at].scores.get(parameter))
   }
 

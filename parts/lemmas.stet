@@ -194,7 +194,6 @@ proof fn scores_are_lower_bounds<T: Key + Copy + Owned>(
 
     // Each argument scores at least what was recorded for it, so their total does too.
     totals_compare(signature.parameters, priced.arguments, arguments, arguments.size)
-    prove arguments[..arguments.size] == arguments
   }
 
   if tree is :convert(conversion, inner) {

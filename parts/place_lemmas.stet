@@ -49,9 +49,6 @@ proof fn attaining_is_best<T: Key + Copy + Owned>(
   }
 
   no_typing_is_better(rules, priced, expr)
-  if priced.scores.get(target) is some(lowest) {
-    unfold rules.has_typing_at_score(expr, target, lowest)
-  }
 }
 
 spec fn Rules.is_taken(self, step: Step<T>, expr: Expr<T>, priced: Priced<T>) -> Bool {
@@ -184,9 +181,6 @@ proof fn two_steps_tie<T: Key + Copy + Owned>(
   } by {
     disagreement_is_tie(rules, priced, expr, target, first, second, [])
   }
-
-  unfold rules.is_taken(step, expr, priced)
-  unfold rules.is_taken(other, expr, priced)
 }
 
 // A conversion that every best typing ends with changes no tie.
@@ -249,13 +243,7 @@ proof fn tie_under_conversion<T: Key + Copy + Owned>(
     attaining_is_best(rules, priced, expr, conversion.to)
     parts_attain(rules, priced, first, expr, conversion.to)
     parts_attain(rules, priced, second, expr, conversion.to)
-    if first is :convert(_, inner) and second is :convert(_, its_inner) {
-      disagreement_is_tie(rules, priced, expr, conversion.from, inner, its_inner, path)
-    }
   }
-
-  unfold rules.is_tie(expr, conversion.to, path)
-  unfold rules.is_tie(expr, conversion.from, path)
 }
 
 // Whether the path goes into one of the call's arguments, and leads to a tie of that argument's.
@@ -313,7 +301,6 @@ proof fn tie_is_below<T: Key + Copy + Owned>(
       }
     }
   } by {
-    attaining_is_best(rules, priced, expr, target)
     parts_attain(rules, priced, first, expr, target)
     parts_attain(rules, priced, second, expr, target)
     if first is :call(signature, arguments)
@@ -331,8 +318,6 @@ proof fn tie_is_below<T: Key + Copy + Owned>(
       )
     }
   }
-
-  unfold rules.is_tie(expr, target, path)
 }
 
 // Any best typing of an argument can replace another in a best typing of its call.
@@ -358,8 +343,6 @@ proof fn argument_is_replaced<T: Key + Copy + Owned>(
 
   attaining_is_best(rules, priced.arguments[at], expr.arguments()[at], signature.parameters[at])
   parts_attain(rules, priced, :call(signature, arguments), expr, signature.returns)
-  prove chosen.score() == arguments[at].score()
-  prove total_score(arguments.with_item_at(at, chosen)) == total_score(arguments)
 }
 
 proof fn tie_rises<T: Key + Copy + Owned>(
@@ -394,6 +377,7 @@ proof fn tie_rises<T: Key + Copy + Owned>(
     }
   } by {
     if tree is :call(_, arguments) {
+      // Either of the argument's typings makes a best typing of the call, and those two disagree.
       argument_is_replaced(rules, priced, expr, signature, arguments, at, first)
       argument_is_replaced(rules, priced, expr, signature, arguments, at, second)
       disagreement_is_tie(
@@ -407,9 +391,6 @@ proof fn tie_rises<T: Key + Copy + Owned>(
       )
     }
   }
-
-  unfold rules.is_taken(:call(signature), expr, priced)
-  unfold rules.is_tie(argument, parameter, path[1..])
 }
 
 // Whether each best typing of the outer type has more conversions than one of the inner type.
@@ -482,6 +463,4 @@ proof fn not_outside_itself<T: Key + Copy + Owned>(
   } by {
     not_outside_itself(rules, priced, expr, target, shorter)
   }
-
-  unfold rules.is_outside(expr, priced, target, target)
 }

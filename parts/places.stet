@@ -41,7 +41,6 @@ fn Rules.add_places(
   proof ties_are_below(self, priced, expr, step)
   :call(signature) = step else return
   for at, argument in expr.arguments() {
-    invariant path == old path and (old places).is_prefix_of(places)
     invariant every each in start..places.size {
       @is_place(places[each], path, expr, target)
         and places[each].path.get(path.size) is some(done)
@@ -50,10 +49,6 @@ fn Rules.add_places(
 
     invariant every done in 0..at {
       @are_covered(places, path + [done], expr.arguments()[done], signature.parameters[done])
-    }
-
-    invariant every later in start..places.size {
-      every earlier in start..later { is_left_of(places[earlier].path, places[later].path) }
     }
 
     proof uses_are_below(self, priced, expr, signature, at)

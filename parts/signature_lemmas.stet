@@ -77,8 +77,6 @@ proof fn conversion_feeds<T: Key + Copy + Owned>(
       attaining_is_best(rules, priced, expr, conversion.from)
       typing_uses(rules, priced, expr, conversion.to, :convert(conversion, inner), [])
     }
-
-    unfold rules.is_used(expr, conversion.from, [], each)
   }
 }
 
@@ -128,8 +126,6 @@ proof fn best_call_is_used<T: Key + Copy + Owned>(
     } by {
       typing_uses(rules, priced, expr, signature.returns, tree, [])
     }
-
-    unfold rules.is_taken(:call(signature), expr, priced)
   } else {
     attaining_is_best(rules, priced, expr, target)
     prove every tree: Typed<T> {
@@ -137,8 +133,6 @@ proof fn best_call_is_used<T: Key + Copy + Owned>(
     } by {
       signature_is_found(rules, priced, expr, sources, target, tree)
     }
-
-    unfold rules.is_used(expr, target, [], signature)
   }
 }
 
@@ -172,13 +166,7 @@ proof fn conversion_keeps_uses<T: Key + Copy + Owned>(
     } by {
       attaining_is_best(rules, priced, expr, conversion.to)
       parts_attain(rules, priced, tree, expr, conversion.to)
-      if tree is :convert(_, inner) {
-        typing_uses(rules, priced, expr, conversion.from, inner, path)
-      }
     }
-
-    unfold rules.is_used(expr, conversion.to, path, each)
-    unfold rules.is_used(expr, conversion.from, path, each)
   }
 }
 
@@ -247,6 +235,7 @@ proof fn use_is_below<T: Key + Copy + Owned>(
     }
   } by {
     if tree is :call(_, arguments) {
+      // The argument's typing makes a best typing of the call, which uses the same signature.
       argument_is_replaced(rules, priced, expr, signature, arguments, at, chosen)
       typing_uses(
         rules,
@@ -258,8 +247,4 @@ proof fn use_is_below<T: Key + Copy + Owned>(
       )
     }
   }
-
-  unfold rules.is_taken(:call(signature), expr, priced)
-  unfold rules.is_used(expr, target, path, used)
-  unfold rules.is_used(argument, parameter, path[1..], used)
 }
