@@ -1,17 +1,18 @@
 # Notes
 
 ## Open questions about the spec
-None.
+- **With no wanted type, what if several types are equally good?** The ticket says to take "the type" with the lowest cost, but `one()` may be a whole or a decimal at the same cost and rank. Picking one would break rule 5, so here that's a tie at the root, which a rank, a pin or a wanted type settles.
+- **Should a free conversion of the result count as such a tie?** Here it does, since a free conversion ties with no conversion everywhere else. So if whole to decimal has cost 0 and rank 0, even `qty` is ambiguous with no wanted type. Giving that conversion a rank settles it.
 
 ## Rules that must always hold
-The *best* typings are those with the lowest cost and, among these, the lowest rank. A typing that doesn't keep my pins doesn't count as one.
+The *best* typings are those with the lowest cost and, among these, the lowest rank. A typing that doesn't keep my pins doesn't count as one. If I name a wanted type, only typings of that type count. If I don't, those of every type do.
 
-1. Every operator receives exactly the types that it declares, and the whole tree has the type that I asked for.
+1. Every operator receives exactly the types that it declares, and the whole tree has the type that I asked for, if I named one.
 2. The result is my expression, with nothing added but conversions that I declared.
-3. No other typing costs less.
+3. No other typing costs less. With no wanted type, no typing of any type does.
 4. A lossy conversion appears only where I allowed it.
 5. A tie is never settled behind my back. If two typings are the best, I'm shown both, and I'm never told of a tie that isn't one.
-6. An expression is refused only if it really can't be typed, and then I'm shown the smallest subtree that can't.
+6. An expression is refused only if it really can't be typed, and then I'm shown the smallest subtree that can't. With no wanted type, it's refused only if it can have no type at all.
 7. A rank only chooses among the cheapest typings. It never buys a dearer one, or a loss that I didn't allow.
 8. A pinned call gets exactly its pinned signature, or the expression is refused.
 9. Every disagreement between best typings is at or inside a listed place, and every listed place is a real tie.
