@@ -88,11 +88,7 @@ pub fn Rules.resolve(self, expr: Expr<T>, wanted: T, level_limit: Int = max_leve
   proof no_typing_is_better(self, priced, expr)
   proof typings_obey_pins(self, expr, wanted)
   if not priced.scores.has(wanted) { return :untypable(@explain(expr, priced, wanted)) }
-
-  tree = @build(expr, priced, @best_step(expr, priced, wanted), level_limit)
-  rival = @find_rival(expr, priced, tree, level_limit) else return :typed(tree)
-  path = rival.path_up.reversed()
-  :ambiguous(Ambiguity { path, subtree: expr.at(path), first: tree, second: rival.tree })
+  @typing_or_tie(expr, priced, wanted, level_limit)
 }
 
 // Lists the nodes where the best typings disagree, in reading order, leaving out any that's inside

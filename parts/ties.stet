@@ -21,6 +21,17 @@ Ambiguity<T: Key + Copy + Owned + Shown> is Shown {
   }
 }
 
+// The best way to give the expression a type that it can have, or two that tie.
+fn Rules.typing_or_tie(self, expr: Expr<T>, priced: Priced<T>, target: T, levels: Int) -> Outcome<T>
+    fails TooDeep {
+  proved require @is_priced(priced, expr), priced.scores.has(target)
+
+  tree = @build(expr, priced, @best_step(expr, priced, target), levels)
+  rival = @find_rival(expr, priced, tree, levels) else return :typed(tree)
+  path = rival.path_up.reversed()
+  :ambiguous(Ambiguity { path, subtree: expr.at(path), first: tree, second: rival.tree })
+}
+
 // The path to where it differs is built on the way up, so it begins at that node.
 type Rival<T: Key + Copy + Owned> { tree: Typed<T>, path_up: List<Size> }
 

@@ -46,12 +46,15 @@ fn Rules.explain(self, expr: Expr<T>, priced: Priced<T>, wanted: T) -> Untypable
   claim @is_clear_left_of(expr, result.path, result.subtree.node_count())
 
   proof types_are_listed(self, priced, expr)
-  culprit = @survey(expr, priced).smallest else return Untypable {
-    path: [],
-    subtree: expr,
-    reason: :not_wanted_type(wanted, priced.types()),
-  }
+  @blame(expr, priced)
+    else Untypable { path: [], subtree: expr, reason: :not_wanted_type(wanted, priced.types()) }
+}
 
+// Explains why the expression can have no type at all, or returns none if it can have one.
+fn Rules.blame(self, expr: Expr<T>, priced: Priced<T>) -> Untypable<T>? {
+  proved require @is_priced(priced, expr)
+
+  culprit = try @survey(expr, priced).smallest
   :call(operator, _) = culprit.expr.node else panic("a leaf always has its own type")
   proof arguments_types_are_listed(self, culprit.priced, culprit.expr)
   reason = @why_no_signature_fits(culprit.expr, operator, culprit.priced.arguments)
