@@ -91,6 +91,21 @@ pub fn Rules.resolve(self, expr: Expr<T>, wanted: T, level_limit: Int = max_leve
   @typing_or_tie(expr, priced, wanted, level_limit)
 }
 
+// Answers as `resolve` does for the type that the expression can have at the lowest cost, and then
+// the lowest rank. If several types are that good, the expression is ambiguous at its root.
+pub fn Rules.infer(self, expr: Expr<T>, level_limit: Int = max_levels) -> Outcome<T> fails TooDeep {
+  priced = @price(expr, level_limit)
+  match priced.best_types() {
+    [] => :untypable(@blame(expr, priced) else panic("an expression with no type has a culprit"))
+    [best] => @typing_or_tie(expr, priced, best, level_limit)
+    [one, other, ..] => {
+      first = @build(expr, priced, @best_step(expr, priced, one), level_limit)
+      second = @build(expr, priced, @best_step(expr, priced, other), level_limit)
+      :ambiguous(Ambiguity { path: [], subtree: expr, first, second })
+    }
+  }
+}
+
 // Lists the nodes where the best typings disagree, in reading order, leaving out any that's inside
 // another. There are none if `resolve` would type or refuse the expression. Only the expression's
 // own levels count toward the limit.

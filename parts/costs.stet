@@ -44,6 +44,12 @@ fn Rules.price(self, expr: Expr<T>, levels: Int) -> Priced<T> fails TooDeep {
   Priced { scores, arguments }
 }
 
+// The types that share the node's lowest score.
+fn Priced.best_types(self) -> List<T> {
+  lowest = @scores.values().min() else return []
+  @scores.keys().filter(each => @scores[each] == lowest)
+}
+
 // The lowest score of each type that a call can return, before its result is converted.
 fn call_scores<T: Key + Copy + Owned>(
   expr: Expr<T>,

@@ -1,6 +1,6 @@
-// A language with many ties, which the tests of ranks, pins and places share.
+// A language with many ties, which the tests of ranks, pins, places and inferred types share.
 
-import coerce { Conversion, Expr, Rules, Signature, call, leaf }
+import coerce { Conversion, Expr, Outcome, Rules, Signature, call, leaf }
 
 pub type Kind = whole | decimal | bool | text
 
@@ -57,7 +57,14 @@ pub fn Language.rules(self) -> Rules<Kind> { Rules.new(@signatures, @conversions
 
 // The outcome as text.
 pub fn Language.answer(self, expr: Expr<Kind>, wanted: Kind) -> Text {
-  match @rules().resolve(expr, wanted) {
+  shown(@rules().resolve(expr, wanted))
+}
+
+// The same, with no wanted type.
+pub fn Language.inferred(self, expr: Expr<Kind>) -> Text { shown(@rules().infer(expr)) }
+
+fn shown(outcome: Outcome<Kind>) -> Text {
+  match outcome {
     :typed(tree) => "{tree} costs {tree.cost()}"
     :ambiguous(tie) => "{tie}"
     :untypable(problem) => "{problem}"
