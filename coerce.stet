@@ -145,6 +145,26 @@ pub fn Rules.ties(self, expr: Expr<T>, wanted: T, level_limit: Int = max_levels)
   places
 }
 
+// Lists the ties as `ties` does, for the type that `infer` takes. If several types are equally
+// good, the one place is the root, with the signatures that any of them uses there.
+pub fn Rules.infer_ties(self, expr: Expr<T>, level_limit: Int = max_levels) -> List<Place<T>>
+    fails TooDeep {
+  priced = @price(expr, level_limit)
+  types = priced.best_types()
+  var path = List<Size>(), places = List<Place<T>>()
+  match types {
+    [] => {}
+    [best] => @add_places(expr, priced, best, edit path, edit places)
+    else => {
+      // A conversion never lowers a score, so a best typing's signature returns a best type too.
+      signatures = @signatures_returning(expr, priced, Set.of(types))
+      places.push(Place { path, subtree: expr, signatures })
+    }
+  }
+
+  places
+}
+
 // Returns every type that the expression can be given, with the lowest cost of giving it that type.
 pub fn Rules.costs(self, expr: Expr<T>, level_limit: Int = max_levels) -> Map<T, Int>
     fails TooDeep {

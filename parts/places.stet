@@ -113,6 +113,22 @@ fn Rules.best_signatures(self, expr: Expr<T>, priced: Priced<T>, target: T) -> L
     best_call_is_used(self, priced, expr, sources, target, each)
   }
 
+  @signatures_returning(expr, priced, sources)
+}
+
+// The signatures that give the node one of these types at its lowest score, with no conversion.
+fn Rules.signatures_returning(
+  self,
+  expr: Expr<T>,
+  priced: Priced<T>,
+  sources: Set<T>,
+) -> List<Signature<T>> {
+  proved require every each in sources { priced.scores.has(each) }
+  claim are_distinct(result)
+  claim every each: Signature<T> {
+    result.has(each) == @is_best_call(each, expr, priced, sources)
+  }
+
   :call(operator, _) = expr.node else return []
   declarations = @signatures_of(operator)
 

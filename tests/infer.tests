@@ -1,6 +1,6 @@
 // Types expressions with no wanted type.
 
-import coerce { Expr, call }
+import coerce { Expr, Place, call }
 import ./orders { Kind, Language, language, neg, plus, price, qty, signature, times_price }
 
 fn one() -> Expr<Kind> { call("one", []) }
@@ -117,4 +117,47 @@ test "a free conversion of the result ties with none, until a rank settles it" {
 test "a tie between types is too deep if either typing is" {
   expect widening_at(0).rules().infer(qty(), level_limit: 2) is :ambiguous(_)
   expect widening_at(0).rules().infer(qty(), level_limit: 1) fails TooDeep {}
+}
+
+test "the ties within the cheapest type are listed" {
+  rules = language().rules()
+  signatures = [signature("neg", [:whole], :whole), signature("neg", [:decimal], :decimal)]
+  expect rules.infer_ties(times_price(neg(qty())))
+    == [Place { path: [0], subtree: neg(qty()), signatures }]
+}
+
+test "a tie that only a dearer type has isn't listed" {
+  expect language().rules().ties(neg(qty()), :decimal).size == 1
+  expect language().rules().infer_ties(neg(qty())).is_empty()
+}
+
+test "an expression with no type has no ties" {
+  expr = each(neg(call("nope", [qty()])), plus(qty(), less(qty(), qty())))
+  expect language().rules().infer_ties(expr).is_empty()
+}
+
+test "the list of ties counts only the expression's own levels" {
+  rules = language().rules()
+  expect rules.infer_ties(times_price(qty()), level_limit: 2).is_empty()
+  expect rules.infer_ties(neg(neg(qty())), level_limit: 2) fails TooDeep {}
+}
+
+test "types that tie make the root the one place, with the signatures of them all" {
+  // The tie in the argument is inside that place.
+  var declared = language()
+  declared.signatures.push(signature("f", [:decimal], :text))
+  declared.signatures.push(signature("f", [:decimal], :whole, rank: 1))
+  declared.signatures.push(signature("f", [:decimal], :bool))
+  expr = call("f", [neg(qty())])
+  signatures = [signature("f", [:decimal], :text), signature("f", [:decimal], :bool)]
+  expect declared.rules().infer_ties(expr) == [Place { path: [], subtree: expr, signatures }]
+}
+
+test "a free conversion of the result makes the root a place" {
+  rules = widening_at(0).rules()
+  expect rules.infer_ties(qty()) == [Place { path: [], subtree: qty(), signatures: [] }]
+
+  pinned = neg(qty()).pinned([:whole], :whole)
+  signatures = [signature("neg", [:whole], :whole)]
+  expect rules.infer_ties(pinned) == [Place { path: [], subtree: pinned, signatures }]
 }
