@@ -99,7 +99,7 @@ fn Language.lists_types(self, types: [Int], expr: Expr<Int>) -> Bool {
 }
 
 // Checks the reason that a subtree was blamed for, and says what kind it was.
-fn Language.check_reason(self, reason: Reason<Int>, blamed: Expr<Int>, wanted: Int) -> Str {
+fn Language.check_reason(self, reason: Reason<Int>, blamed: Expr<Int>, wanted: Int?) -> Str {
   if not @typings(blamed).is_empty() {
     expect reason is :not_wanted_type(missing, types)
       and missing == wanted
@@ -326,13 +326,21 @@ fn place(path: [Size]) -> Str {
 
 type Extras = plain | ranks | ranks_and_pins
 
+fn outcome_of(rules: Rules<Int>, expr: Expr<Int>, wanted: Int?) -> Outcome<Int> {
+  if wanted is some(named) { rules.resolve(expr, named) } else { rules.infer(expr) }
+}
+
+fn places_of(rules: Rules<Int>, expr: Expr<Int>, wanted: Int?) -> List<Place<Int>> {
+  if wanted is some(named) { rules.ties(expr, named) } else { rules.infer_ties(expr) }
+}
+
 // Checks one random case, and says what kind it was.
-fn check_case(seed: u16, extras: Extras) -> Text {
+fn check_case(seed: u16, extras: Extras, names_type: Bool) -> Text {
   var rng = random.new(u64(seed))
   var language = random_language(edit rng)
   size = 1 + rng.below(6)
   var expr = random_expr(edit rng, size)
-  wanted = rng.below(type_count)
+  wanted: Int? = if names_type { rng.below(type_count) } else { none }
   if extras != :plain { language.add_ranks(edit rng) }
   if extras == :ranks_and_pins { language.add_pins(edit rng, edit expr) }
 
@@ -346,12 +354,15 @@ fn check_case(seed: u16, extras: Extras) -> Text {
   lowest = language.lowest_costs(expr)
   expect rules.costs(expr) == lowest
 
-  cheapest = language.typings(expr)
-    .filter(typing => typing.returns == wanted and typing.cost == lowest[wanted])
+  candidates = language.typings(expr).filter(typing => wanted is none or typing.returns == wanted)
+  lowest_cost = candidates.map(typing => typing.cost).min()
+  cheapest = candidates.filter(typing => typing.cost == lowest_cost)
   lowest_rank = cheapest.map(typing => typing.rank).min()
-  best = cheapest.filter(typing => typing.rank == lowest_rank).map(typing => typing.tree)
+  best_typings = cheapest.filter(typing => typing.rank == lowest_rank)
+  best = best_typings.map(typing => typing.tree)
+  best_types = Set.of(best_typings.map(typing => typing.returns)).keys()
 
-  places = rules.ties(expr, wanted)
+  places = places_of(rules, expr, wanted)
   expect places == language.places(expr, best)
 
   // Pinning a signature that's listed leaves just the best typings that used it.
@@ -359,15 +370,21 @@ fn check_case(seed: u16, extras: Extras) -> Text {
     for signature in listed.signatures {
       var pinned = copy expr
       pin_at(edit pinned, listed.path, signature)
-      expect rules.resolve(pinned, wanted) is :typed(tree)
+      expect outcome_of(rules, pinned, wanted) is :typed(tree)
           | :ambiguous(Ambiguity { first: tree, .. })
         and best.has(tree)
     }
   }
 
-  match rules.resolve(expr, wanted) {
+  // Unless several types tie, naming none gives just the answer that naming the best one does.
+  outcome = outcome_of(rules, expr, wanted)
+  if wanted is none and best_types.size <= 1 {
+    expect outcome == rules.resolve(expr, best_types.first() else rng.below(type_count))
+  }
+
+  match outcome {
     :typed(tree) => {
-      expect best == [tree] and tree.cost() == lowest[wanted]
+      expect best == [tree] and tree.cost() == lowest_cost
       if cheapest.size > 1 { return "settled by rank" }
       if expr.node is :leaf(_, _) { "typed leaf" } else { "typed call" }
     }
@@ -379,6 +396,7 @@ fn check_case(seed: u16, extras: Extras) -> Text {
       // Paths sort in reading order, since a call's path is a prefix of its arguments' paths.
       ties = Set.of(best.filter_map(other => first_difference(best[0], other))).keys()
       expect ties.min() == found.path and places[0].path == found.path
+      if best_types.size > 1 { return "several types tie" }
       "{if ties.size == 1 { "one tie" } else { "first of several ties" }}, {place(found.path)}"
     }
     :untypable(found) => {
@@ -393,14 +411,14 @@ fn check_case(seed: u16, extras: Extras) -> Text {
 }
 
 // Counts the cases of each kind.
-fn check_cases(count: u16, extras: Extras) -> Map<Text, Int> {
+fn check_cases(count: u16, extras: Extras, names_type: Bool = true) -> Map<Text, Int> {
   var kinds = Map<Text, Int>()
-  for seed in 0..count { kinds.increment(check_case(seed, extras)) }
+  for seed in 0..count { kinds.increment(check_case(seed, extras, names_type)) }
   kinds
 }
 
 test "it agrees with a list of every typing" (seed: u16, extras: Extras) {
-  _ = check_case(seed, extras)
+  _ = check_case(seed, extras, names_type: each(true, false))
 }
 
 test "it agrees on a fixed run of cases, which has every kind of outcome" {
@@ -415,6 +433,17 @@ test "it agrees on a fixed run of cases with ranks" {
 
 test "it agrees on a fixed run of cases with ranks and pins" {
   kinds = check_cases(30_000, :ranks_and_pins)
+  expect kinds.size == 19 and kinds.all((_, count) => count >= 10)
+}
+
+// No refusal is for the wanted type, and there's a new kind of tie, so there are as many kinds.
+test "it agrees on a fixed run of cases with no wanted type" {
+  kinds = check_cases(10_000, :plain, names_type: false)
+  expect kinds.size == 14 and kinds.all((_, count) => count >= 10)
+}
+
+test "it agrees on a fixed run of cases with ranks and pins, and no wanted type" {
+  kinds = check_cases(60_000, :ranks_and_pins, names_type: false)
   expect kinds.size == 19 and kinds.all((_, count) => count >= 10)
 }
 
