@@ -1,7 +1,7 @@
 // Runs large and deep inputs through a built program. Each takes about a second at most, and would
 // take minutes if some pass were quadratic, so one that takes longer than `time_limit` is stopped.
 
-import coerce { Conversion, Expr, Outcome, Rules, Signature, call, leaf, max_levels }
+import coerce { Conversion, Expr, Outcome, Place, Rules, Signature, call, leaf, max_levels }
 import tasks
 
 // This is CPU time, so a busy machine doesn't use it up.
@@ -70,6 +70,17 @@ fn with_addition(conversions: [Conversion<Int>]) -> Rules<Int> {
   Rules.new([addition], conversions) catch e { panic("{e}") }
 }
 
+// `zero` can be any of the types, and so can a sum. There are no conversions.
+fn zeros(type_count: Size) -> Rules<Int> {
+  var signatures = List<Signature<Int>>()
+  for each in 0..type_count {
+    signatures.push(Signature { operator: "zero", parameters: [], returns: each })
+    signatures.push(Signature { operator: "+", parameters: [each, each], returns: each })
+  }
+
+  Rules.new(signatures, []) catch e { panic("{e}") }
+}
+
 // A balanced sum of 2^height terms.
 fn balanced(height: Int, take term: Expr<Int> = leaf("x", 0)) -> Expr<Int> {
   var sum = term
@@ -92,6 +103,10 @@ fn summary(outcome: Outcome<Int>) -> Text {
   }
 }
 
+fn tally(places: [Place<Int>]) -> Text {
+  "{places.size} listed, with {places.sum(place => place.signatures.size)} signatures"
+}
+
 data WrongAnswer { name: Text, answer: Text }
 
 fn check(name: Str, rules: Rules<Int>, expr: Expr<Int>, wanted: Int, expected: Str) {
@@ -99,10 +114,12 @@ fn check(name: Str, rules: Rules<Int>, expr: Expr<Int>, wanted: Int, expected: S
 }
 
 fn check_ties(name: Str, rules: Rules<Int>, expr: Expr<Int>, wanted: Int, expected: Str) {
-  check_answer(name, expected, () => {
-    places = rules.ties(expr, wanted)
-    "{places.size} listed, with {places.sum(place => place.signatures.size)} signatures"
-  })
+  check_answer(name, expected, () => tally(rules.ties(expr, wanted)))
+}
+
+fn check_inferred(name: Str, rules: Rules<Int>, expr: Expr<Int>, outcome: Str, ties: Str) {
+  check_answer("{name}, inferred", outcome, () => summary(rules.infer(expr)))
+  check_answer("{name}, inferred ties", ties, () => tally(rules.infer_ties(expr)))
 }
 
 fn check_answer(name: Str, expected: Str, ask: fn() -> Text fails TooDeep) {
@@ -143,6 +160,7 @@ fn main() {
 
   check("a billion routes by rank", ranked_detours(30), balanced(10), 60, "cost 0,")
   check_many_ties()
+  check_no_wanted_type()
 }
 
 fn check_many_ties() {
@@ -166,5 +184,33 @@ fn check_many_ties() {
     absolute,
     3999,
     "1 listed, with 4000 signatures",
+  )
+}
+
+fn check_no_wanted_type() {
+  rules = ladder(4)
+  check_inferred("a million nodes", rules, balanced(19), "cost 0,", "0 listed,")
+
+  term = call("+", [call("abs", [leaf("x", 0)]), leaf("y", 1)])
+  check_inferred("131,072 ties", rules, balanced(17, term), "tie at depth 18,", "131072 listed,")
+
+  unknown = buried(call("sqrt", [balanced(17)]), 4000, 1)
+  check_inferred("a deep mistake", rules, unknown, "untypable at depth 4000,", "0 listed,")
+
+  zero: Expr<Int> = call("zero", [])
+  check_inferred(
+    "a million nodes of four tied types",
+    zeros(4),
+    balanced(19, zero),
+    "tie at depth 0,",
+    "1 listed, with 4 signatures",
+  )
+
+  check_inferred(
+    "300,000 tied types",
+    zeros(300_000),
+    balanced(1, zero),
+    "tie at depth 0,",
+    "1 listed, with 300000 signatures",
   )
 }

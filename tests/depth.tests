@@ -85,6 +85,18 @@ test "ties takes max_levels levels, and doesn't count conversions" {
   expect rules.ties(deep_mistake(max_levels + 1), :whole) fails TooDeep {}
 }
 
+test "infer and infer_ties take max_levels levels, counted as with a wanted type" {
+  rules = formula_rules()
+  expect rules.infer(nested(max_levels)) is :typed(_)
+  expect rules.infer(nested(max_levels + 1)) fails TooDeep {}
+  expect rules.infer(deep_tie(max_levels)) is :ambiguous(_)
+  expect rules.infer(deep_tie(max_levels + 1)) fails TooDeep {}
+  expect rules.infer(deep_mistake(max_levels)) is :untypable(_)
+  expect rules.infer(deep_mistake(max_levels + 1)) fails TooDeep {}
+  expect rules.infer_ties(deep_tie(max_levels + 1)).size == 1
+  expect rules.infer_ties(deep_tie(max_levels + 2)) fails TooDeep {}
+}
+
 fn shown(outcome: Outcome<Kind>) -> Text {
   match outcome {
     :typed(tree) => "{tree}"
@@ -124,6 +136,8 @@ test "a leaf takes one level, so nothing fits under a lower limit" {
   expect rules.resolve(whole("n"), :whole, level_limit) fails TooDeep {}
   expect rules.costs(whole("n"), level_limit) fails TooDeep {}
   expect rules.ties(whole("n"), :whole, level_limit) fails TooDeep {}
+  expect rules.infer(whole("n"), level_limit) fails TooDeep {}
+  expect rules.infer_ties(whole("n"), level_limit) fails TooDeep {}
 }
 
 // README.md recommends this for a small stack. test/small_stack.sh runs the tests below again, as
@@ -168,6 +182,20 @@ test "on a small stack, ties answers up to the limit, and no further" {
     expect formula_rules().ties(expr, :decimal, small_limit).size == 1
   } else {
     expect formula_rules().ties(expr, :decimal, small_limit) fails TooDeep {}
+  }
+}
+
+test "on a small stack, infer and infer_ties answer up to the limit, and no further" {
+  levels = each(depths)
+  rules = formula_rules()
+  if levels <= small_limit {
+    expect shown(rules.infer(nested(levels), small_limit)).ends_with("n: whole): whole")
+    expect shown(rules.infer(deep_tie(levels), small_limit)).ends_with("x: decimal): decimal")
+    expect shown(rules.infer(deep_mistake(levels), small_limit)).ends_with("is unknown")
+    expect rules.infer_ties(deep_tie(levels + 1), small_limit).size == 1
+  } else {
+    expect rules.infer(nested(levels), small_limit) fails TooDeep {}
+    expect rules.infer_ties(nested(levels), small_limit) fails TooDeep {}
   }
 }
 
