@@ -9,7 +9,7 @@ import graph { Graph }
 
 part parts/trees, parts/rules, parts/costs, parts/choices, parts/ties, parts/places, parts/untypable
 part parts/meaning, parts/lemmas, parts/depth_lemmas, parts/reason_lemmas
-part parts/place_lemmas, parts/signature_lemmas
+part parts/place_lemmas, parts/signature_lemmas, parts/infer_lemmas
 
 // Trees are walked by recursion, so one with more levels than a call's `level_limit` fails with
 // TooDeep. This default suits a native program. JavaScript, Wasm or a thread with a small stack
@@ -94,11 +94,81 @@ pub fn Rules.resolve(self, expr: Expr<T>, wanted: T, level_limit: Int = max_leve
 // Answers as `resolve` does for the type that the expression can have at the lowest cost, and then
 // the lowest rank. If several types are that good, the expression is ambiguous at its root.
 pub fn Rules.infer(self, expr: Expr<T>, level_limit: Int = max_levels) -> Outcome<T> fails TooDeep {
+  claim terminates
+  claim never panics except [add, "deep recursion"]
+
+  // Every other typing, of any type, costs more, or costs the same and has a higher rank.
+  claim if succeeds and result is :typed(tree) {
+    @is_best_overall(tree, expr) and every wanted: T {
+      every other: Typed<T> {
+        if @is_typing(other, expr, wanted) and other != tree {
+          other.total_cost() > tree.total_cost() or other.total_rank() > tree.total_rank()
+        }
+      }
+    }
+  }
+
+  claim if succeeds and result is :ambiguous(tie) {
+    tie.first != tie.second
+      and @is_best_overall(tie.first, expr)
+      and @is_best_overall(tie.second, expr)
+  }
+
+  claim if succeeds {
+    match result {
+      :typed(tree) => tree.obeys_pins(expr)
+      :ambiguous(tie) => tie.first.obeys_pins(expr) and tie.second.obeys_pins(expr)
+      :untypable(_) => true
+    }
+  }
+
+  claim if succeeds and result is :ambiguous(tie) {
+    expr.leads_to(tie.path, tie.subtree)
+      and tie.first.differs_at(tie.second, tie.path)
+      and every other: Typed<T> {
+        if @is_best_overall(other, expr) { tie.first.agrees_before(other, tie.path) }
+      }
+  }
+
+  // It's refused only if it can have no type at all, and for a reason that holds whatever is
+  // wanted.
+  claim if succeeds and result is :untypable(found) {
+    not @is_typable(expr) and @blames_smallest(found, expr)
+  }
+
+  claim if succeeds and result is :untypable(found) {
+    (every wanted: T { @is_reason(found.reason, found.subtree, wanted) })
+      and expr.leads_to(found.path, found.subtree)
+      and @is_clear_left_of(expr, found.path, found.subtree.node_count())
+  }
+
+  claim if fails and expr.is_within(level_limit) {
+    any tree: Typed<T> {
+      @is_best_overall(tree, expr) and not tree.is_within(level_limit)
+    }
+  }
+
+  claim if succeeds {
+    expr.is_within(level_limit) and match result {
+      :typed(tree) => tree.is_within(level_limit)
+      :ambiguous(tie) => tie.first.is_within(level_limit) and tie.second.is_within(level_limit)
+      :untypable(_) => true
+    }
+  }
+
   priced = @price(expr, level_limit)
+  proof no_typing_is_better(self, priced, expr)
+  proof typable_if_priced(self, priced, expr)
+  proof best_types_are_best(self, priced, expr)
   match priced.best_types() {
     [] => :untypable(@blame(expr, priced) else panic("an expression with no type has a culprit"))
-    [best] => @typing_or_tie(expr, priced, best, level_limit)
+    [best] => {
+      proof typings_obey_pins(self, expr, best)
+      @typing_or_tie(expr, priced, best, level_limit)
+    }
     [one, other, ..] => {
+      proof typings_obey_pins(self, expr, one)
+      proof typings_obey_pins(self, expr, other)
       first = @build(expr, priced, @best_step(expr, priced, one), level_limit)
       second = @build(expr, priced, @best_step(expr, priced, other), level_limit)
       :ambiguous(Ambiguity { path: [], subtree: expr, first, second })

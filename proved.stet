@@ -21,3 +21,7 @@ pub fn ties_of_text(rules: Rules<Text>, expr: Expr<Text>, wanted: Text) -> List<
     fails TooDeep {
   rules.ties(expr, wanted)
 }
+
+pub fn infer_text(rules: Rules<Text>, expr: Expr<Text>) -> Outcome<Text> fails TooDeep {
+  rules.infer(expr)
+}

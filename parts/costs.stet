@@ -46,6 +46,10 @@ fn Rules.price(self, expr: Expr<T>, levels: Int) -> Priced<T> fails TooDeep {
 
 // The types that share the node's lowest score.
 fn Priced.best_types(self) -> List<T> {
+  claim every each: T { result.has(each) == @is_best_type(each) }
+  claim result.is_empty() == @scores.is_empty()
+  claim if result.size > 1 { result[0] != result[1] }
+
   lowest = @scores.values().min() else return []
   @scores.keys().filter(each => @scores[each] == lowest)
 }

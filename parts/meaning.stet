@@ -76,6 +76,19 @@ pub spec fn Rules.is_best(self, tree: Typed<T>, expr: Expr<T>, wanted: T) -> Boo
   }
 }
 
+// Whether the tree is a typing, and none of any type costs less, or as much with a lower rank.
+pub spec fn Rules.is_best_overall(self, tree: Typed<T>, expr: Expr<T>) -> Bool {
+  opaque
+  @is_typing(tree, expr, tree.result_type()) and every wanted: T {
+    every other: Typed<T> {
+      if @is_typing(other, expr, wanted) {
+        tree.total_cost() < other.total_cost()
+          or tree.total_cost() == other.total_cost() and tree.total_rank() <= other.total_rank()
+      }
+    }
+  }
+}
+
 // Whether the typings have different signatures or conversions at the node that the path leads to,
 // and are the same everywhere outside its subtree.
 pub spec fn Typed.differs_at(self, other: Typed<T>, path: [Size]) -> Bool {

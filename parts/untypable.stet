@@ -53,6 +53,17 @@ fn Rules.explain(self, expr: Expr<T>, priced: Priced<T>, wanted: T) -> Untypable
 // Explains why the expression can have no type at all, or returns none if it can have one.
 fn Rules.blame(self, expr: Expr<T>, priced: Priced<T>) -> Untypable<T>? {
   proved require @is_priced(priced, expr)
+  claim if result is some(found) {
+    found.reason is not :not_wanted_type(_, _) and @blames_smallest(found, expr)
+  }
+
+  claim if result is some(found) {
+    (every wanted: T { @is_reason(found.reason, found.subtree, wanted) })
+      and expr.leads_to(found.path, found.subtree)
+      and @is_clear_left_of(expr, found.path, found.subtree.node_count())
+  }
+
+  claim if result is none { @none_smaller(none, expr) }
 
   culprit = try @survey(expr, priced).smallest
   :call(operator, _) = culprit.expr.node else panic("a leaf always has its own type")
