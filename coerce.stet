@@ -219,13 +219,47 @@ pub fn Rules.ties(self, expr: Expr<T>, wanted: T, level_limit: Int = max_levels)
 // good, the one place is the root, with the signatures that any of them uses there.
 pub fn Rules.infer_ties(self, expr: Expr<T>, level_limit: Int = max_levels) -> List<Place<T>>
     fails TooDeep {
+  claim terminates
+  claim never panics except [add, "deep recursion"]
+  claim succeeds == expr.is_within(level_limit)
+  claim if succeeds {
+    every place in result {
+      expr.leads_to(place.path, place.subtree) and @is_tie_overall(expr, place.path)
+    }
+  }
+
+  claim if succeeds {
+    every path: List<Size> {
+      if @is_tie_overall(expr, path) {
+        any place in result { place.path.is_prefix_of(path) }
+      }
+    }
+  }
+
+  claim if succeeds { are_in_order(result) }
+  claim if succeeds {
+    every place in result {
+      are_distinct(place.signatures) and every each: Signature<T> {
+        place.signatures.has(each) == @is_used_overall(expr, place.path, each)
+      }
+    }
+  }
+
   priced = @price(expr, level_limit)
   types = priced.best_types()
   var path = List<Size>(), places = List<Place<T>>()
   match types {
-    [] => {}
-    [best] => @add_places(expr, priced, best, edit path, edit places)
+    [] => {
+      proof best_types_are_best(self, priced, expr)
+    }
+    [best] => {
+      proof one_type_decides(self, priced, expr, best)
+      @add_places(expr, priced, best, edit path, edit places)
+    }
     else => {
+      proof two_types_tie(self, priced, expr, types[0], types[1])
+      proof best_calls_are_used(self, priced, expr, Set.of(types))
+
       // A conversion never lowers a score, so a best typing's signature returns a best type too.
       signatures = @signatures_returning(expr, priced, Set.of(types))
       places.push(Place { path, subtree: expr, signatures })

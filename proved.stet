@@ -25,3 +25,7 @@ pub fn ties_of_text(rules: Rules<Text>, expr: Expr<Text>, wanted: Text) -> List<
 pub fn infer_text(rules: Rules<Text>, expr: Expr<Text>) -> Outcome<Text> fails TooDeep {
   rules.infer(expr)
 }
+
+pub fn infer_ties_of_text(rules: Rules<Text>, expr: Expr<Text>) -> List<Place<Text>> fails TooDeep {
+  rules.infer_ties(expr)
+}

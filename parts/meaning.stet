@@ -186,6 +186,30 @@ pub spec fn Rules.is_used(
   }
 }
 
+// The same two questions, asked of the typings that are best among those of every type.
+pub spec fn Rules.is_tie_overall(self, expr: Expr<T>, path: [Size]) -> Bool {
+  opaque
+  any first: Typed<T> {
+    any second: Typed<T> {
+      @is_best_overall(first, expr)
+        and @is_best_overall(second, expr)
+        and first.disagrees_at(second, path)
+    }
+  }
+}
+
+pub spec fn Rules.is_used_overall(
+  self,
+  expr: Expr<T>,
+  path: [Size],
+  signature: Signature<T>,
+) -> Bool {
+  opaque
+  any tree: Typed<T> {
+    @is_best_overall(tree, expr) and tree.signature_at(path) == signature
+  }
+}
+
 // Whether the list has each signature that some best typing uses at that node, once, and no other.
 pub spec fn Rules.lists_signatures(
   self,
