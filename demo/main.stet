@@ -30,6 +30,16 @@ fn show(rules: Rules<Kind>, expr: Expr<Kind>, wanted: Kind) {
   }
 }
 
+// A cell has no declared type, and takes whatever its formula gives.
+fn show_cell(rules: Rules<Kind>, expr: Expr<Kind>) {
+  Console.print("{expr} in a cell")
+  match rules.infer(expr) {
+    :typed(tree) => Console.print("{tree} makes the cell {tree.result_type()}\n")
+    :ambiguous(_) => Console.print("tied at {rules.infer_ties(expr).map(place => place.path)}\n")
+    :untypable(problem) => Console.print("{problem}\n")
+  }
+}
+
 fn main() {
   rules = Rules.new(signatures, conversions)
   count = leaf("count", Kind.whole)
@@ -60,4 +70,7 @@ fn main() {
   ranked =
     signatures.map(each => Signature { ..each, rank: if each.returns == :decimal { 1 } else { 0 } })
   show(Rules.new(ranked, conversions), tied, :decimal)
+
+  show_cell(rules, call("*", [count, price]))
+  show_cell(rules, tied)
 }

@@ -26,5 +26,11 @@ test "the demo shows each outcome" {
 
     *(abs(count), price) as decimal
     *(abs(count: whole): whole -> decimal, price: decimal): decimal costs 1
+
+    *(count, price) in a cell
+    *(count: whole -> decimal, price: decimal): decimal makes the cell decimal
+
+    *(abs(count), price) in a cell
+    tied at [[0]]
     """
 }
