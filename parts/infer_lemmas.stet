@@ -64,19 +64,6 @@ proof fn two_types_tie<T: Key + Copy + Owned>(
   claim rules.is_tie_overall(expr, [])
 
   best_types_are_best(rules, priced, expr)
-  prove every first: Typed<T> {
-    every second: Typed<T> {
-      if rules.attains(first, expr, priced, one) and rules.attains(second, expr, priced, other) {
-        rules.is_tie_overall(expr, [])
-      }
-    }
-  } by {
-    prove first.disagrees_at(second, [])
-    prove rules.is_best_overall(first, expr) and rules.is_best_overall(second, expr)
-  }
-
-  unfold rules.has_typing_at_score(expr, one, priced.scores[one])
-  unfold rules.has_typing_at_score(expr, other, priced.scores[other])
 }
 
 // The signatures that are used at the root are just the best ones that return a best type.
@@ -94,12 +81,8 @@ proof fn best_calls_are_used<T: Key + Copy + Owned>(
     best_types_are_best(rules, priced, expr)
     if rules.is_best_call(each, expr, priced, types) {
       step_is_taken(rules, priced, expr, :call(each))
-      prove every tree: Typed<T> {
-        if rules.attains(tree, expr, priced, each.returns) and tree.top() == :call(each) {
-          rules.is_best_overall(tree, expr) and tree.signature_at([]) == each
-        }
-      }
     } else {
+      // A conversion never lowers a score, so a best one to a best type comes from a best type.
       prove every target in types { rules.has_sources(types, expr, priced, target) }
       prove every tree: Typed<T> {
         if rules.is_best_overall(tree, expr) { tree.signature_at([]) != each }
