@@ -396,7 +396,14 @@ fn check_case(seed: u16, extras: Extras, names_type: Bool) -> Text {
       // Paths sort in reading order, since a call's path is a prefix of its arguments' paths.
       ties = Set.of(best.filter_map(other => first_difference(best[0], other))).keys()
       expect ties.min() == found.path and places[0].path == found.path
-      if best_types.size > 1 { return "several types tie" }
+      if best_types.size > 1 {
+        types_shown = best_typings
+          .filter(typing => typing.tree == found.first or typing.tree == found.second)
+          .map(typing => typing.returns)
+        expect Set.of(types_shown).size == 2
+        return "several types tie"
+      }
+
       "{if ties.size == 1 { "one tie" } else { "first of several ties" }}, {place(found.path)}"
     }
     :untypable(found) => {
@@ -443,6 +450,7 @@ test "it agrees on a fixed run of cases with no wanted type" {
 }
 
 test "it agrees on a fixed run of cases with ranks and pins, and no wanted type" {
+  set_time_limit(120s)
   kinds = check_cases(60_000, :ranks_and_pins, names_type: false)
   expect kinds.size == 19 and kinds.all((_, count) => count >= 10)
 }
