@@ -1,5 +1,5 @@
 # coerce
-A Stet package that rewrites a mixed-type expression tree with every conversion made explicit. You supply your types, operator signatures, conversion costs and the result type that you want. It returns the cheapest typing of the whole tree, or two that tie, or the smallest subtree that can't be typed. Ties can be listed, and settled by ranks or pins.
+A Stet package that rewrites a mixed-type expression tree with every conversion made explicit. You supply your types, operator signatures, conversion costs and, if you have one, the result type that you want. It returns the cheapest typing of the whole tree, or two that tie, or the smallest subtree that can't be typed. Ties can be listed, and settled by ranks or pins.
 
 Add it to a program with `stet add PATH_TO_THIS_FOLDER local/coerce`.
 
@@ -80,6 +80,44 @@ pinned: *(neg(qty: whole -> decimal): decimal, price: decimal): decimal
 - **A pin** gives the parameter types and the result type of one signature of a call's operator. Only typings that use that signature there count, even if they cost more. The call's arguments and its value are converted as usual, and a pin allows no loss.
 - **A place** is a node where the best typings use different signatures, or convert its value differently. It has its `path`, its `subtree`, and the `signatures` that best typings use there, in the order first declared. Pinning one of those keeps the cost and the rank, and may uncover a tie inside. A pin doesn't choose between chains of conversions, so a tie between those takes a rank.
 
+## With no wanted type
+A spreadsheet's cell takes whatever type its formula gives. `infer` takes the type that the expression can have at the lowest cost, and then the lowest rank, and answers as `resolve` would for that type.
+
+```stet
+import local/coerce { Conversion, Rules, Signature, call, leaf }
+
+type Kind = whole | decimal
+
+fn main() {
+  rules = Rules<Kind>.new(
+    [
+      Signature { operator: "*", parameters: [:whole, :whole], returns: :whole },
+      Signature { operator: "*", parameters: [:decimal, :decimal], returns: :decimal },
+      Signature { operator: "one", parameters: [], returns: :whole },
+      Signature { operator: "one", parameters: [], returns: :decimal },
+    ],
+    [Conversion { from: :whole, to: :decimal, cost: 1 }],
+  )
+
+  total = call("*", [leaf("qty", Kind.whole), leaf("price", Kind.decimal)])
+  for expr in [total, call<Kind>("one", [])] {
+    match rules.infer(expr) {
+      :typed(tree) => Console.print("a {tree.result_type()} cell: {tree}")
+      :ambiguous(tie) => Console.print("{tie}")
+      :untypable(problem) => Console.print("{problem}")
+    }
+  }
+}
+```
+```text
+a decimal cell: *(qty: whole -> decimal, price: decimal): decimal
+one() is ambiguous, as these both cost 0:
+  one(): whole
+  one(): decimal
+```
+- **If several types are equally good,** the expression is ambiguous at its root, and the two typings that are shown have different types. `infer_ties` then lists just the root, with the signatures that any of those types uses there. A rank, a pin or a wanted type can settle it.
+- **A free conversion of the result is such a tie,** if its rank is 0 too. If whole to decimal is free, `qty` can be either type. No pin settles that, so give the conversion a rank.
+
 ## Using it
 Your types can be a variant, as above, or Text or any other key.
 
@@ -91,6 +129,7 @@ Your types can be a variant, as above, or Text or any other key.
 | `expr.pinned(parameters, returns)` | Pins a call to one signature of its operator. It fails with `PinnedLeaf` on a leaf. |
 | `rules.resolve(expr, wanted)` | Returns one of the three outcomes below. |
 | `rules.ties(expr, wanted)` | Lists each `Place` that isn't inside another, in reading order. The list is empty if the expression is typed or refused, and otherwise begins with the place that `resolve` reports. |
+| `rules.infer(expr)`, `rules.infer_ties(expr)` | Do what `resolve` and `ties` do, with no wanted type. `infer` only refuses an expression that can have no type at all. |
 | `rules.costs(expr)` | Returns each type that the expression can be given, with its lowest cost. |
 
 | Outcome | What it holds |
@@ -103,14 +142,14 @@ Your types can be a variant, as above, or Text or any other key.
 - A reason is `:unknown_operator`, `:wrong_argument_count`, `:no_signature_fits` with the types that each argument can have, or `:not_wanted_type` with the types that the whole expression can have. For a pinned call, `:no_signature_fits` is replaced by `:undeclared_pin` with the pin, or `:pin_does_not_fit` with the pin and the types that each argument can have.
 - Conversions chain, and each step is a node of its own. A cost is a `u32`, and so is a rank.
 - For a literal that could be several types, use an operator with no parameters and a signature for each. For an operator with a varying number of arguments, declare a signature for each number.
-- A tree can have 4,096 levels (`max_levels`), counting the conversions that are inserted. A deeper one fails with `TooDeep`, and so does a tie if either of the typings that it would show is deeper. A refusal, `ties` and `costs` insert nothing, so only the expression's own levels count.
-- `resolve`, `ties` and `costs` take a `level_limit` that replaces the 4,096. **In JavaScript, in Wasm, or on a thread whose stack is 1 MiB or less, lower it,** as in `rules.resolve(expr, wanted, level_limit: 256)`. Otherwise a deep tree runs out of stack there, and panics.
-- Time and memory grow with the number of nodes, times the size of the language. The signatures of a node's operator and the conversions to its type are all looked at, even those that it can't use, and again for each conversion that's inserted. A million nodes over four types take about a second and 500 MB. `ties` takes about as long as `resolve`, and each place has its own copy of its path and its subtree.
+- A tree can have 4,096 levels (`max_levels`), counting the conversions that are inserted. A deeper one fails with `TooDeep`, and so does a tie if either of the typings that it would show is deeper. A refusal, `ties`, `infer_ties` and `costs` insert nothing, so only the expression's own levels count.
+- `resolve`, `infer`, `ties`, `infer_ties` and `costs` take a `level_limit` that replaces the 4,096. **In JavaScript, in Wasm, or on a thread whose stack is 1 MiB or less, lower it,** as in `rules.resolve(expr, wanted, level_limit: 256)`. Otherwise a deep tree runs out of stack there, and panics.
+- Time and memory grow with the number of nodes, times the size of the language. The signatures of a node's operator and the conversions to its type are all looked at, even those that it can't use, and again for each conversion that's inserted. A million nodes over four types take about a second and 500 MB. `ties` takes about as long as `resolve`, and each place has its own copy of its path and its subtree. Each takes about as long with no wanted type.
 
 ## What's proved
-For any rules and any expression, `resolve`, `ties` and `costs` finish, and don't panic, apart from the two checks at run time below.
-- `costs` and `ties` fail with `TooDeep` exactly when the expression has more levels than the limit.
-- `resolve` fails then too, and otherwise only if a best typing has more. No typing that it returns has more.
+For any rules and any expression, `resolve`, `infer`, `ties`, `infer_ties` and `costs` finish, and don't panic, apart from the two checks at run time below.
+- `costs`, `ties` and `infer_ties` fail with `TooDeep` exactly when the expression has more levels than the limit.
+- `resolve` and `infer` fail then too, and otherwise only if a best typing has more. No typing that they return has more.
 
 Below, a typing has to keep the expression's pins. Whenever `resolve` returns:
 - A typed tree is your expression with only declared conversions added. Every operator receives exactly the types that it declares, and the root has the wanted type.
@@ -129,15 +168,20 @@ Whenever `ties` returns:
 - The places are in reading order, and none is inside another.
 - A place has each signature that some best typing uses there, once, and no other.
 
-It's also proved that `Rules.new`, when it returns, keeps exactly the rules that it's given, apart from conversions of a type to itself, that `costs` returns the lowest cost of each type that's possible and no others, and that `cost()` is the total of a tree's conversions. The claims are in coerce.stet, parts/rules.stet and parts/trees.stet, and the words that they use are defined in parts/meaning.stet. The proofs are checked with Text and Int as the types' names, and those of `Rules.new`, `resolve` and `ties` with the demo's variant too. They aren't checked for every possible key.
+All of that is proved of `infer` and `infer_ties` too, with typings of every type counting in place of those of the wanted one. So:
+- No typing of any type costs less than one that `infer` returns, or costs the same and has a lower rank. If another is as good, even of another type, the outcome is an ambiguity.
+- `infer` refuses an expression only if it has no typing of any type.
+
+It's also proved that `Rules.new`, when it returns, keeps exactly the rules that it's given, apart from conversions of a type to itself, that `costs` returns the lowest cost of each type that's possible and no others, and that `cost()` is the total of a tree's conversions. The claims are in coerce.stet, parts/rules.stet and parts/trees.stet, and the words that they use are defined in parts/meaning.stet. The proofs are checked with Text and Int as the types' names, and those of `Rules.new`, `resolve`, `infer`, `ties` and `infer_ties` with the demo's variant too. They aren't checked for every possible key.
 
 ## What's only tested
 - That `Rules.new` finishes, refuses free loops and nothing else, and names a real loop.
-- The order of a place's signatures, that pinning one keeps the cost and the rank, and that the first place is the one that `resolve` reports.
+- The order of a place's signatures, that pinning one keeps the cost and the rank, and that the first place is the one that `resolve` or `infer` reports.
+- That `infer` shows the same two typings of a tie, and lists a reason's types in the same order, as `resolve` does. Also that its two typings have different types if several types tie.
 - The printed text, and the helpers `leaf`, `call`, `allowing_loss`, `pinned` and `result_type`.
 - Speed. The proofs don't say how long a call takes.
 
-tests/model.tests compares the package with a list of every typing, on random languages with and without ranks and pins, and tries every way to join four types for free. tests/depth.tests tries each outcome on both sides of the depth limit, and test/small_stack.sh does so as JavaScript and as Wasm. test/large.stet runs large and deep trees, formulas with many ties, and languages with many routes to a type, each under a limit on CPU time. Memory was only measured by hand.
+tests/model.tests compares the package with a list of every typing, on random languages with and without ranks, pins and a wanted type, and tries every way to join four types for free. tests/depth.tests tries each outcome on both sides of the depth limit, and test/small_stack.sh does so as JavaScript and as Wasm. test/large.stet runs large and deep trees, formulas with many ties, and languages with many routes to a type, each under a limit on CPU time. Memory was only measured by hand.
 
 ## What's checked at run time
 - A total that doesn't fit in 64 bits panics. That takes a tree of more than two billion nodes and conversions.
