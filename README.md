@@ -147,32 +147,41 @@ Your types can be a variant, as above, or Text or any other key.
 - Time and memory grow with the number of nodes, times the size of the language. The signatures of a node's operator and the conversions to its type are all looked at, even those that it can't use, and again for each conversion that's inserted. A million nodes over four types take about a second and 500 MB. `ties` takes about as long as `resolve`, and each place has its own copy of its path and its subtree. Each takes about as long with no wanted type.
 
 ## What's proved
-For any rules and any expression, `resolve`, `infer`, `ties`, `infer_ties` and `costs` finish, and don't panic, apart from the two checks at run time below.
-- `costs`, `ties` and `infer_ties` fail with `TooDeep` exactly when the expression has more levels than the limit.
-- `resolve` and `infer` fail then too, and otherwise only if a best typing has more. No typing that they return has more.
-
-Below, a typing has to keep the expression's pins. Whenever `resolve` returns:
-- A typed tree is your expression with only declared conversions added. Every operator receives exactly the types that it declares, and the root has the wanted type.
+A *typing* is your expression with a declared signature at each call, and nothing added but declared conversions. In a typing:
+- Every operator receives exactly the types that it declares.
 - A lossy conversion appears only at a node that allows it.
 - A pinned call has exactly its pinned signature.
-- Every other typing costs more than the one that's returned as typed, or costs the same and has a higher rank.
-- An ambiguity shows two different typings that both follow these rules, and both are best ones.
-- Its path leads to its subtree. The two typings differ at that node, and nowhere outside its subtree. It's the first tie in reading order, with a call coming before its arguments.
-- An expression is refused only if it has no typing of the wanted type. The subtree that's blamed has no typing of any type, and every subtree with fewer nodes has one. If every subtree has one, the whole expression is blamed.
-- A refusal's path leads to its subtree, which is the leftmost if several are equally small.
-- Its reason is true. An operator is called unknown just when it has no signature, and the number of arguments is blamed just when it has signatures but none takes that many. Otherwise a pinned call gives its pin, which is called undeclared just when its operator has no such signature. Each list of types has exactly those that are possible, once each, with the cheapest first.
 
-Whenever `ties` returns:
+For `resolve` and `ties`, only typings of the wanted type count. For `infer` and `infer_ties`, those of every type do. The *best* ones have the lowest cost, and then the lowest rank. *Reading order* is left to right, with a call before its arguments.
+
+When `resolve` or `infer` returns **a typed tree**:
+- It's a typing, and the only best one. Every other costs more, or costs the same and has a higher rank.
+
+When it returns **an ambiguity**:
+- The two typings that it shows are different, and both are best ones.
+- Its path leads to its subtree. The two differ at that node, and nowhere outside that subtree.
+- No tie comes earlier in reading order.
+
+When it returns **a refusal**:
+- The expression has no typing that counts. So `infer` refuses only what can have no type at all.
+- It blames the subtree with the fewest nodes that can have no type, and the leftmost if several are that small. If the expression can have a type, but not the wanted one, it blames the whole expression, with the reason `:not_wanted_type`.
+- Its path leads to that subtree.
+- Its reason is true. For a call that can have no type, it's the first of these that applies: the operator is unknown, no signature takes that many arguments, the pin isn't declared, or the arguments don't fit the pin or, with no pin, any signature.
+- Each list of types in a reason has exactly those that are possible, once each, with the cheapest first.
+
+When `ties` or `infer_ties` returns **a list of places**:
 - Each place's path leads to its subtree, and two best typings disagree there.
 - Wherever two best typings disagree, that's at or inside a listed place.
 - The places are in reading order, and none is inside another.
 - A place has each signature that some best typing uses there, once, and no other.
 
-All of that is proved of `infer` and `infer_ties` too, with typings of every type counting in place of those of the wanted one. So:
-- No typing of any type costs less than one that `infer` returns, or costs the same and has a lower rank. If another is as good, even of another type, the outcome is an ambiguity.
-- `infer` refuses an expression only if it has no typing of any type.
+Also:
+- `costs` returns exactly the types that are possible, each with its lowest cost, and `cost()` is the total cost of a tree's conversions.
+- When `Rules.new` returns, it has kept exactly the rules that you gave it, apart from conversions of a type to itself.
+- `resolve`, `infer`, `ties`, `infer_ties` and `costs` finish. Given enough memory, they don't panic, except by an overflow or by running out of stack (see "What's checked at run time").
+- All five fail with `TooDeep` if the expression has more levels than the limit. Otherwise only `resolve` and `infer` can fail, and only if a best typing has more. No typing that they return has more.
 
-It's also proved that `Rules.new`, when it returns, keeps exactly the rules that it's given, apart from conversions of a type to itself, that `costs` returns the lowest cost of each type that's possible and no others, and that `cost()` is the total of a tree's conversions. The claims are in coerce.stet, parts/rules.stet and parts/trees.stet, and the words that they use are defined in parts/meaning.stet. The proofs are checked with Text and Int as the types' names, and those of `Rules.new`, `resolve`, `infer`, `ties` and `infer_ties` with the demo's variant too. They aren't checked for every possible key.
+The proofs hold for any rules and any expression, but they're only checked with Text, Int or the demo's variant as the types' names, and not with every possible key. The claims are in coerce.stet, parts/rules.stet and parts/trees.stet, and the words that they use are defined in parts/meaning.stet.
 
 ## What's only tested
 - That `Rules.new` finishes, refuses free loops and nothing else, and names a real loop.
