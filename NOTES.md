@@ -16,12 +16,13 @@ The *best* typings are those with the lowest cost and, among these, the lowest r
 7. A rank only chooses among the cheapest typings. It never buys a dearer one, or a loss that I didn't allow.
 8. A pinned call gets exactly its pinned signature, or the expression is refused.
 9. Every disagreement between best typings is at or inside a listed place, and every listed place is a real tie.
+10. If I pass no limit, no depth of expression or of conversions causes a panic, even when I print the answer or ask its cost. That holds on a thread with 2 MiB of stack, in JavaScript and in Wasm, with types as large as a pair of texts.
 
 ## Other rules that a user would notice
 - A loss is allowed by node. I mark a node, and only that node's value may go through lossy conversions.
 - Conversions chain, and a chain costs the sum of its steps. So declaring whole to text and text to date also lets a whole number become a date.
 - A conversion may be free, but free conversions that lead around in a loop are refused, whatever their ranks.
-- A tree may have 4,096 levels unless the caller passes another limit. That's more than fits on a small stack, which README.md has to warn of.
+- The default limit on levels is one number everywhere, and may not be under 512.
 - A signature or a conversion that's declared twice counts once, at its lowest rank, and doesn't tie with itself. A place lists such a signature where it was first declared, at any rank.
 - Two conversions may join the same types, such as a cheap lossy one and a costly exact one. At equal cost and rank they tie, wherever both are allowed.
 - Only the total cost and the total rank decide. Fewer conversions, or exact ones, don't break a tie, so a free conversion can tie with no conversion.

@@ -142,8 +142,11 @@ Your types can be a variant, as above, or Text or any other key.
 - A reason is `:unknown_operator`, `:wrong_argument_count`, `:no_signature_fits` with the types that each argument can have, or `:not_wanted_type` with the types that the whole expression can have. For a pinned call, `:no_signature_fits` is replaced by `:undeclared_pin` with the pin, or `:pin_does_not_fit` with the pin and the types that each argument can have.
 - Conversions chain, and each step is a node of its own. A cost is a `u32`, and so is a rank.
 - For a literal that could be several types, use an operator with no parameters and a signature for each. For an operator with a varying number of arguments, declare a signature for each number.
-- A tree can have 4,096 levels (`max_levels`), counting the conversions that are inserted. A deeper one fails with `TooDeep`, and so does a tie if either of the typings that it would show is deeper. A refusal, `ties`, `infer_ties` and `costs` insert nothing, so only the expression's own levels count.
-- `resolve`, `infer`, `ties`, `infer_ties` and `costs` take a `level_limit` that replaces the 4,096. **In JavaScript, in Wasm, or on a thread whose stack is 1 MiB or less, lower it,** as in `rules.resolve(expr, wanted, level_limit: 256)`. Otherwise a deep tree runs out of stack there, and panics.
+- By default a tree can have 512 levels (`max_levels`), counting the conversions that are inserted. A deeper one fails with `TooDeep`, and so does a tie if either of the typings that it would show is deeper. A refusal, `ties`, `infer_ties` and `costs` insert nothing, so only the expression's own levels count.
+- `resolve`, `infer`, `ties`, `infer_ties` and `costs` take a `level_limit` that replaces the 512, as in `rules.resolve(expr, wanted, level_limit: 4096)`. If the limit is more than the stack can hold, a deep tree panics. With types as large as a pair of Texts:
+  - **The default is safe** in a native program, on a host's thread with 2 MiB of stack, and in JavaScript and Wasm under Node. So is printing the answer, or asking its cost.
+  - **You can raise it to 4,096** in a native program and its tasks, or on a host's thread with 4 MiB or more. That's too many for 2 MiB, for JavaScript, for Wasm, and for the tasks of a library that another language calls, which get 1 MiB.
+  - **You must still lower it** if less than 512 KiB of stack is left, or for far larger types, such as an array of hundreds of numbers. Native code takes up to 1 KiB a level, so 256 levels suit half that stack. A browser may have less stack than Node, so try the deepest tree there.
 - Time and memory grow with the number of nodes, times the size of the language. The signatures of a node's operator and the conversions to its type are all looked at, even those that it can't use, and again for each conversion that's inserted. A million nodes over four types take about a second and 500 MB. `ties` takes about as long as `resolve`, and each place has its own copy of its path and its subtree. Each takes about as long with no wanted type.
 
 ## What's proved
@@ -190,10 +193,10 @@ The proofs hold for any rules and any expression, but they're only checked with 
 - The printed text, and the helpers `leaf`, `call`, `allowing_loss`, `pinned` and `result_type`.
 - Speed. The proofs don't say how long a call takes.
 
-tests/model.tests compares the package with a list of every typing, on random languages with and without ranks, pins and a wanted type, and tries every way to join four types for free. tests/depth.tests tries each outcome on both sides of the depth limit, and test/small_stack.sh does so as JavaScript and as Wasm. test/large.stet runs large and deep trees, formulas with many ties, and languages with many routes to a type, each under a limit on CPU time. Memory was only measured by hand.
+tests/model.tests compares the package with a list of every typing, on random languages with and without ranks, pins and a wanted type, and tries every way to join four types for free. tests/depth.tests tries each outcome on both sides of the depth limit. test/small_stack.sh does so with no limit passed, for deep calls and long chains of conversions, on a thread with 2 MiB of stack, as JavaScript and as Wasm. test/large.stet runs large and deep trees, formulas with many ties, and languages with many routes to a type, each under a limit on CPU time. Memory was only measured by hand.
 
 ## What's checked at run time
 - A total that doesn't fit in 64 bits panics. That takes a tree of more than two billion nodes and conversions.
-- Running out of stack panics. It's tested that 4,096 levels fit in a native program and its tasks, and that 256 fit in JavaScript and Wasm under Node. Browsers haven't been tried. A very large value for a type, such as an array of hundreds of numbers, makes each level take more stack. The limit doesn't cover a `Typed` tree that you build yourself, and then print or call `cost()` on.
+- Running out of stack panics. It's tested that 4,096 levels fit in a native program and its tasks, and that the default fits on a thread with 2 MiB and in JavaScript and Wasm under Node, with Texts and pairs of Texts as types. The other sizes of stack above were measured by hand on x86-64 Linux, and browsers haven't been tried. The limit doesn't cover a `Typed` tree that you build yourself, and then print or call `cost()` on.
 
 The indexes in `Rules.new` are checked at run time too, and so is an `Expr` that you build or edit by its fields: giving a leaf a `pin` that way panics.

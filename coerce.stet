@@ -12,9 +12,9 @@ part parts/meaning, parts/lemmas, parts/depth_lemmas, parts/reason_lemmas
 part parts/place_lemmas, parts/signature_lemmas, parts/infer_lemmas
 
 // Trees are walked by recursion, so one with more levels than a call's `level_limit` fails with
-// TooDeep. This default suits a native program. JavaScript, Wasm or a thread with a small stack
-// would run out of stack first and panic, so pass a lower limit there, such as 256.
-pub const max_levels = 4096
+// TooDeep. This default fits in JavaScript, in Wasm and on a host's thread, with room to spare for
+// the caller's own stack. README.md says when to pass a higher or a lower limit.
+pub const max_levels = 512
 
 pub type Outcome<T: Key + Copy + Owned> =
   | typed(Typed<T>)

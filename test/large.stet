@@ -1,11 +1,14 @@
 // Runs large and deep inputs through a built program. Each takes about a second at most, and would
 // take minutes if some pass were quadratic, so one that takes longer than `time_limit` is stopped.
 
-import coerce { Conversion, Expr, Outcome, Place, Rules, Signature, call, leaf, max_levels }
+import coerce { Conversion, Expr, Outcome, Place, Rules, Signature, call, leaf }
 import tasks
 
 // This is CPU time, so a busy machine doesn't use it up.
 const time_limit = 20s
+
+// README.md says that a native program and its tasks can pass this.
+const level_limit = 4096
 
 // The types are 0, 1, 2 and so on. Each converts to the next, and lossily to the one before. The
 // rank of abs goes up by `rank_step` with each type.
@@ -110,16 +113,16 @@ fn tally(places: [Place<Int>]) -> Text {
 data WrongAnswer { name: Text, answer: Text }
 
 fn check(name: Str, rules: Rules<Int>, expr: Expr<Int>, wanted: Int, expected: Str) {
-  check_answer(name, expected, () => summary(rules.resolve(expr, wanted)))
+  check_answer(name, expected, () => summary(rules.resolve(expr, wanted, level_limit)))
 }
 
 fn check_ties(name: Str, rules: Rules<Int>, expr: Expr<Int>, wanted: Int, expected: Str) {
-  check_answer(name, expected, () => tally(rules.ties(expr, wanted)))
+  check_answer(name, expected, () => tally(rules.ties(expr, wanted, level_limit)))
 }
 
 fn check_inferred(name: Str, rules: Rules<Int>, expr: Expr<Int>, outcome: Str, ties: Str) {
-  check_answer("{name}, inferred", outcome, () => summary(rules.infer(expr)))
-  check_answer("{name}, inferred ties", ties, () => tally(rules.infer_ties(expr)))
+  check_answer("{name}, inferred", outcome, () => summary(rules.infer(expr, level_limit)))
+  check_answer("{name}, inferred ties", ties, () => tally(rules.infer_ties(expr, level_limit)))
 }
 
 fn check_answer(name: Str, expected: Str, ask: fn() -> Text fails TooDeep) {
@@ -141,8 +144,8 @@ fn main() {
   check("a billion routes", detours(30), balanced(10), 60, "cost 60,")
   check("a shortcut between any two types", leaps(500, 2), balanced(3), 499, "cost 499,")
   check("every route tied", leaps(500, 1), balanced(3), 499, "tie at depth 0,")
-  check("the deepest tree", rules, buried(leaf("x", 0), max_levels - 1, 0), 0, "cost 0,")
-  check("one level more", rules, buried(leaf("x", 0), max_levels, 0), 0, "too deep")
+  check("the deepest tree", rules, buried(leaf("x", 0), level_limit - 1, 0), 0, "cost 0,")
+  check("one level more", rules, buried(leaf("x", 0), level_limit, 0), 0, "too deep")
 
   abyss = buried(leaf("x", 0), 1_000_000, 0)
   check("a million levels", rules, abyss, 0, "too deep")
@@ -150,7 +153,7 @@ fn main() {
     fail WrongAnswer { name: "printing them", answer: "cut short" }
   }
 
-  check("too long a chain", ladder(max_levels + 1), leaf("x", 0), max_levels, "too deep")
+  check("too long a chain", ladder(level_limit + 1), leaf("x", 0), level_limit, "too deep")
 
   tied = call("abs", [balanced(17)])
   check("a deep tie", rules, buried(tied, 4000, 1), 1, "tie at depth 4000,")
