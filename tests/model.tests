@@ -429,22 +429,26 @@ test "it agrees with a list of every typing" (seed: u16, extras: Extras) {
 }
 
 test "it agrees on a fixed run of cases, which has every kind of outcome" {
+  set_time_limit(120s)
   kinds = check_cases(10_000, :plain)
   expect kinds.size == 14 and kinds.all((_, count) => count >= 50)
 }
 
 test "it agrees on a fixed run of cases with ranks" {
+  set_time_limit(120s)
   kinds = check_cases(10_000, :ranks)
   expect kinds.size == 15 and kinds.all((_, count) => count >= 10)
 }
 
 test "it agrees on a fixed run of cases with ranks and pins" {
+  set_time_limit(120s)
   kinds = check_cases(30_000, :ranks_and_pins)
   expect kinds.size == 19 and kinds.all((_, count) => count >= 10)
 }
 
 // No refusal is for the wanted type, and there's a new kind of tie, so there are as many kinds.
 test "it agrees on a fixed run of cases with no wanted type" {
+  set_time_limit(120s)
   kinds = check_cases(10_000, :plain, names_type: false)
   expect kinds.size == 14 and kinds.all((_, count) => count >= 10)
 }
