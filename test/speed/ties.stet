@@ -2,8 +2,8 @@
 
 import coerce { Conversion, Expr, Place, Rules, Signature, call, leaf }
 
-// README.md says about three times. The rest allows for the noise of a shared machine.
-const highest_ratio = 4.0
+// Listing may take this many times as long as typing, plus the time to copy out the places.
+const highest_ratio = 3.0
 
 data Question { name: Text, rules: Rules<Text>, expr: Expr<Text>, wanted: Text }
 
@@ -58,6 +58,82 @@ fn nulls() -> (Question, Place<Text>) {
   )
 }
 
+// How the tied types lead to `any`: each by itself, each through the next, or through any later
+// one.
+type Joins = star | chain | mesh
+
+// What else the language has a lot of.
+type Bulk =
+  | nothing
+  | tied_signatures
+  | parameters
+  | repeated_signatures
+  | unusable_signatures
+  | unusable_conversions
+  | dearer_conversions
+
+const type_count = 200
+const bulk_size = 50
+
+fn numbered(number: Int) -> Text { "t{number % type_count}" }
+
+// In `show(f(null(), …))`, `null` and `f` can have any of the numbered types, and those all tie.
+fn crowded(joins: Joins, bulk: Bulk) -> (Question, Place<Text>) {
+  arity = if bulk == :parameters { bulk_size } else { 1 }
+  var signatures: List<Signature<Text>> = [
+    Signature { operator: "show", parameters: ["any"], returns: "text" },
+  ]
+  var conversions = List<Conversion<Text>>(), tied = List<Signature<Text>>()
+  for number in 0..type_count {
+    each = numbered(number)
+    own = Signature<Text> { operator: "f", parameters: List.filled(arity, each), returns: each }
+    signatures.push(Signature { operator: "null", parameters: [], returns: each })
+    signatures.push(own)
+    tied.push(own)
+
+    if joins == :star or number == type_count - 1 {
+      conversions.push(Conversion { from: each, to: "any", cost: 1 })
+    }
+
+    for later in number + 1..type_count {
+      if joins == :mesh or joins == :chain and later == number + 1 {
+        conversions.push(Conversion { from: each, to: numbered(later), cost: 0 })
+      }
+    }
+
+    for extra in 1..=bulk_size {
+      other = numbered(number + extra)
+      match bulk {
+        :nothing | :parameters => {}
+        :tied_signatures => {
+          signatures.push(Signature { ..own, parameters: [other] })
+          tied.push(Signature { ..own, parameters: [other] })
+        }
+        :repeated_signatures => signatures.push(Signature { ..own, rank: u32(extra % 2) })
+        :unusable_signatures =>
+          signatures.push(Signature { ..own, parameters: List.filled(1 + extra, each) })
+        :unusable_conversions =>
+          conversions.push(Conversion { from: "u{extra}", to: each, cost: 1 })
+        :dearer_conversions => conversions.push(Conversion { from: each, to: other, cost: 9 })
+      }
+    }
+  }
+
+  // In this order, typing takes the shortest route through the mesh.
+  conversions.reverse()
+
+  subtree = call("f", List.filled(arity, call<Text>("null", [])))
+  rules = Rules.new(signatures, conversions) catch e { panic("{e}") }
+  question = Question {
+    name: "{joins} with {bulk}",
+    rules,
+    expr: call("show", [subtree]),
+    wanted: "text",
+  }
+
+  (question, Place { path: [0], subtree, signatures: tied })
+}
+
 // The time of one call. Quick ones are repeated for long enough to measure.
 fn time_of(ask: fn() -> Bool fails TooDeep) -> F64 {
   start = Clock.monotonic()
@@ -70,34 +146,41 @@ fn time_of(ask: fn() -> Bool fails TooDeep) -> F64 {
   (Clock.monotonic() - start).float_seconds() / F64(calls)
 }
 
-// The two take turns, and each is judged by its best round, since a busy machine only adds time. A
+// They take turns, and each is judged by its best round, since a busy machine only adds time. A
 // listing that seems too slow gets more rounds.
 fn is_quick(
   name: Str,
+  places: List<Place<Text>>,
   typing: fn() -> Bool fails TooDeep,
   listing: fn() -> Bool fails TooDeep,
 ) -> Bool {
   start = Clock.monotonic()
-  var typed = F64.infinity(), listed = F64.infinity(), rounds = 0
-  while (rounds < 5 or listed > highest_ratio * typed) and Clock.monotonic() - start < 5s {
+  var typed = F64.infinity(), listed = F64.infinity(), copied = F64.infinity(), rounds = 0
+  while Clock.monotonic() - start < 10s {
     typed = min(typed, time_of(typing))
     listed = min(listed, time_of(listing))
+    copied = min(copied, time_of(() => places.reversed().size == 1))
     rounds += 1
+    if rounds >= 5 and listed - copied <= highest_ratio * typed { break }
   }
 
-  Console.print("{name}: {(listed / typed).to_fixed(1)} times {(typed * 1000.0).to_fixed(3)} ms")
-  listed <= highest_ratio * typed
+  Console.print(
+    "{name}: {(listed / typed).to_fixed(1)} times typing, of which {(copied / typed).to_fixed(1)} is copying"
+  )
+  listed - copied <= highest_ratio * typed
 }
 
 // Adds the question's name to `slow` for each way of listing that takes too long.
 fn check(question: Question, place: Place<Text>, edit slow: List<Text>) {
   Question { name, rules, expr, wanted } = question
-  if rules.ties(expr, wanted) != [place] or rules.infer_ties(expr) != [place] {
+  places: List<Place<Text>> = [place]
+  if rules.ties(expr, wanted) != places or rules.infer_ties(expr) != places {
     fail WrongPlaces { name }
   }
 
   if not is_quick(
     name,
+    places,
     () => rules.resolve(expr, wanted) is :ambiguous(_),
     () => rules.ties(expr, wanted).size == 1,
   ) {
@@ -107,6 +190,7 @@ fn check(question: Question, place: Place<Text>, edit slow: List<Text>) {
   inferred = "{name}, inferred"
   if not is_quick(
     inferred,
+    places,
     () => rules.infer(expr) is :ambiguous(_),
     () => rules.infer_ties(expr).size == 1,
   ) {
@@ -117,5 +201,22 @@ fn check(question: Question, place: Place<Text>, edit slow: List<Text>) {
 fn main() {
   var slow = List<Text>()
   for (question, place) in [sums(), nulls()] { check(question, place, edit slow) }
+  for joins in Joins.all {
+    for bulk in Bulk.all {
+      (question, place) = crowded(joins, bulk)
+      check(question, place, edit slow)
+
+      // With no wanted type, the subtree by itself is a tie between all the types.
+      alone = Question {
+        ..question,
+        name: "{question.name}, alone",
+        expr: place.subtree,
+        wanted: "any",
+      }
+
+      check(alone, Place { ..place, path: [] }, edit slow)
+    }
+  }
+
   if not slow.is_empty() { fail TooSlow { names: slow } }
 }
