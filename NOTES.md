@@ -1,6 +1,7 @@
 # Notes
 
 ## Open questions about the spec
+- **Is the time to copy out a place's signatures extra too?** Listing ties should take about three times as long as typing, apart from copying each place's path and subtree. But if thousands of signatures tie among a few hundred types, just copying them takes longer than typing, and listing can take about four times as long. Here that copy counts as extra.
 - **With no wanted type, what if several types are equally good?** The ticket says to take "the type" with the lowest cost, but `one()` may be a whole or a decimal at the same cost and rank. Picking one would break rule 5, so here that's a tie at the root, which a rank, a pin or a wanted type settles.
 - **Should a free conversion of the result count as such a tie?** Here it does, since a free conversion ties with no conversion everywhere else. So if whole to decimal has cost 0 and rank 0, even `qty` is ambiguous with no wanted type. Giving that conversion a rank settles it.
 

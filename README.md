@@ -147,7 +147,8 @@ Your types can be a variant, as above, or Text or any other key.
   - **The default is safe** in a native program, on a host's thread with 2 MiB of stack, and in JavaScript and Wasm under Node. So is printing the answer, or asking its cost.
   - **You can raise it to 4,096** in a native program and its tasks, or on a host's thread with 4 MiB or more. That's too many for 2 MiB, for JavaScript, for Wasm, and for the tasks of a library that another language calls, which get 1 MiB.
   - **You must still lower it** if less than 512 KiB of stack is left, or for far larger types, such as an array of hundreds of numbers. Native code takes up to 1 KiB a level, so 256 levels suit half that stack. A browser may have less stack than Node, so try the deepest tree there.
-- Time and memory grow with the number of nodes, times the size of the language. The signatures of a node's operator and the conversions to its type are all looked at, even those that it can't use, and again for each conversion that's inserted. A million nodes over four types take about a second and 500 MB. `ties` takes about as long as `resolve`, and each place has its own copy of its path and its subtree. Each takes about as long with no wanted type.
+- Time and memory grow with the number of nodes, times the size of the language. The signatures of a node's operator and the conversions to its type are all looked at, even those that it can't use, and again for each conversion that's inserted. A million nodes over four types take about a second and 500 MB. `infer` takes about as long as `resolve`.
+- `ties` and `infer_ties` take at most about three times as long as `resolve` and `infer`, however many types and signatures tie, plus the time to give each place its own copy of its path, its subtree and its signatures. They don't stop early where inserted conversions make typing fail with `TooDeep`.
 
 ## What's proved
 A *typing* is your expression with a declared signature at each call, and nothing added but declared conversions. In a typing:
@@ -193,7 +194,7 @@ The proofs hold for any rules and any expression, but they're only checked with 
 - The printed text, and the helpers `leaf`, `call`, `allowing_loss`, `pinned` and `result_type`.
 - Speed. The proofs don't say how long a call takes.
 
-tests/model.tests compares the package with a list of every typing, on random languages with and without ranks, pins and a wanted type, and tries every way to join four types for free. tests/depth.tests tries each outcome on both sides of the depth limit. test/small_stack.sh does so with no limit passed, for deep calls and long chains of conversions, on a thread with 2 MiB of stack, as JavaScript and as Wasm. test/large.stet runs large and deep trees, formulas with many ties, and languages with many routes to a type, each under a limit on CPU time. Memory was only measured by hand.
+tests/model.tests compares the package with a list of every typing, on random languages with and without ranks, pins and a wanted type, and tries every way to join four types for free. tests/depth.tests tries each outcome on both sides of the depth limit. test/small_stack.sh does so with no limit passed, for deep calls and long chains of conversions, on a thread with 2 MiB of stack, as JavaScript and as Wasm. test/large.stet runs large and deep trees, formulas with many ties, and languages with many routes to a type, each under a limit on CPU time. test/tie_speed.sh times listing against typing, on languages that are large in different ways. Memory was only measured by hand.
 
 ## What's checked at run time
 - A total that doesn't fit in 64 bits panics. That takes a tree of more than two billion nodes and conversions.

@@ -123,7 +123,7 @@ fn Rules.signatures_returning(
   priced: Priced<T>,
   sources: Set<T>,
 ) -> List<Signature<T>> {
-  proved require every each in sources { priced.scores.has(each) }
+  proved require @is_priced(priced, expr), every each in sources { priced.scores.has(each) }
   claim are_distinct(result)
   claim every each: Signature<T> {
     result.has(each) == @is_best_call(each, expr, priced, sources)
@@ -131,48 +131,30 @@ fn Rules.signatures_returning(
 
   :call(operator, _) = expr.node else return []
   declarations = @signatures_of(operator)
+  if declarations.is_empty() { return [] }
+  positions = @counted[operator]
 
-  var used = Map<Pin<T>, Signature<T>>()
-  for at, signature in declarations {
-    invariant every pin, each in used {
-      pin.names(each) and @is_best_call(each, expr, priced, sources)
+  var used = List<Signature<T>>()
+  for at, position in positions {
+    invariant are_distinct(used)
+    invariant every each: Signature<T> {
+      used.has(each)
+        == (@is_best_call(each, expr, priced, sources)
+          and any done in 0..at { declarations[positions[done]] == each })
     }
 
-    invariant every done in 0..at {
-      if @is_best_call(declarations[done], expr, priced, sources) {
-        used.has(declarations[done].pin())
-      }
-    }
-
-    if sources.has(signature.returns)
-        and expr.admits(signature)
-        and signature.score(priced.arguments) == priced.scores[signature.returns] {
-      used[signature.pin()] = signature
+    // As in the pass up the tree, a signature that doesn't fit is dropped before any other lookup.
+    signature = declarations[position]
+    if expr.admits(signature)
+        and signature.score(priced.arguments) is some(score)
+        and sources.has(signature.returns)
+        and score == priced.scores[signature.returns] {
+      used.push(signature)
     }
   }
 
-  // A signature's first declaration may have a higher rank than the one that's used.
-  var ordered = List<Signature<T>>()
-  for at, declared in declarations {
-    invariant every pin, each in used {
-      pin.names(each) and @is_best_call(each, expr, priced, sources) and not ordered.has(each)
-    }
-
-    invariant are_distinct(ordered)
-      and every each in ordered { @is_best_call(each, expr, priced, sources) }
-    invariant every each in 0..declarations.size {
-      if @is_best_call(declarations[each], expr, priced, sources) {
-        ordered.has(declarations[each]) or each >= at and used.has(declarations[each].pin())
-      }
-    }
-
-    if used.swap_remove(declared.pin()) is some(signature) { ordered.push(signature) }
-  }
-
-  ordered
+  used
 }
-
-fn Signature.pin(self) -> Pin<T> { Pin { parameters: @parameters, returns: @returns } }
 
 // The types that the node's value has at some point, in the best ways to give it the target type.
 fn Rules.best_sources(self, expr: Expr<T>, priced: Priced<T>, target: T) -> Set<T> {
@@ -183,41 +165,69 @@ fn Rules.best_sources(self, expr: Expr<T>, priced: Priced<T>, target: T) -> Set<
       and @has_sources(result, expr, priced, each)
   }
 
-  var sources = Set.of([target]), waiting: List<T> = [target]
-  spec var unseen = SpecMap.of(priced.scores)
+  scores = priced.scores
+  ways_in = @best_ways_in(expr, priced)
+  start = scores.position(target) else panic("the target has a score")
+
+  var sources = Set<T>(), is_found = List.filled(scores.size, false), waiting: List<Size> = [start]
   while waiting.pop() is some(current) {
-    decreases unseen.size() + waiting.size
-    invariant every each, _ in priced.scores { sources.has(each) or unseen.has(each) }
-    invariant sources.has(target) and every each in waiting { sources.has(each) }
-    invariant every each in sources { priced.scores.has(each) and @feeds(expr, each, target) }
-    invariant every each in sources {
-      waiting.has(each) or @has_sources(sources, expr, priced, each)
+    decreases (is_found.count(each => not each), waiting.size)
+    invariant is_found.size == scores.size and (is_found[start] or waiting.has(start))
+    invariant every at in 0..scores.size { is_found[at] == sources.has(scores.key_at(at)) }
+    invariant every each in sources { scores.has(each) and @feeds(expr, each, target) }
+    invariant every at in waiting { at < scores.size and @feeds(expr, scores.key_at(at), target) }
+    invariant every to in 0..scores.size {
+      every from in ways_in[to] { not is_found[to] or is_found[from] or waiting.has(from) }
     }
 
-    steps = @best_steps(expr, priced, current)
-    spec left = unseen.size() + waiting.size
-    for at, step in steps {
-      invariant unseen.size() + waiting.size == left
-      invariant every each, _ in priced.scores { sources.has(each) or unseen.has(each) }
-      invariant sources.has(target)
-        and sources.has(current)
-        and every each in waiting { sources.has(each) }
-      invariant every each in sources { priced.scores.has(each) and @feeds(expr, each, target) }
-      invariant every each in sources {
-        each == current or waiting.has(each) or @has_sources(sources, expr, priced, each)
+    if is_found[current] { continue }
+    is_found[current] = true
+    sources.add(scores.key_at(current))
+    waiting.extend(ways_in[current])
+  }
+
+  sources
+}
+
+// For each of the node's types, the types that its best conversions come from. A type is named by
+// its position in the node's scores, so that following a conversion takes no further lookup.
+//
+// This looks at the conversions from those types, just as the pass up the tree did. There may be
+// far more that lead to them.
+fn Rules.best_ways_in(self, expr: Expr<T>, priced: Priced<T>) -> List<List<Size>> {
+  proved require @is_priced(priced, expr)
+  claim @are_ways_in(result, expr, priced)
+  claim every each: Conversion<T> { @has_way_in(result, expr, priced, each) }
+
+  scores = priced.scores
+  var ways_in = List.filled(scores.size, List<Size>())
+  for from in 0..scores.size {
+    invariant @are_ways_in(ways_in, expr, priced)
+    invariant every each: Conversion<T> {
+      if scores.position(each.from) is some(done) and done < from {
+        @has_way_in(ways_in, expr, priced, each)
+      }
+    }
+
+    ways_out = @conversions_from(scores.key_at(from))
+    for at, conversion in ways_out {
+      invariant @are_ways_in(ways_in, expr, priced)
+      invariant every each: Conversion<T> {
+        if scores.position(each.from) is some(done) and done < from {
+          @has_way_in(ways_in, expr, priced, each)
+        }
       }
 
-      invariant every done in 0..at {
-        if steps[done] is :convert(each) { sources.has(each.from) }
-      }
+      invariant every done in 0..at { @has_way_in(ways_in, expr, priced, ways_out[done]) }
 
-      if step is :convert(conversion) and sources.add(conversion.from) {
+      if conversion.is_allowed(expr.allows_loss)
+          and scores.position(conversion.to) is some(to)
+          and add_scores(scores.value_at(from), conversion.score()) == scores.value_at(to) {
         proof conversion_feeds(self, priced, expr, conversion)
-        spec unseen = unseen.without(conversion.from)
-        waiting.push(conversion.from)
+        ways_in[to].push(from)
       }
     }
   }
 
-  sources
+  ways_in
 }

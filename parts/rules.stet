@@ -5,11 +5,15 @@ part of coerce
 // Build this once, and use it for any number of expressions.
 pub type Rules<T: Key + Copy + Owned> {
   by_operator: Map<Text, List<Signature<T>>>,
+  counted: Map<Text, List<Size>>,  // Positions in each operator's group, from `counted_positions`.
   by_source: Map<T, List<Conversion<T>>>,
   by_target: Map<T, List<Conversion<T>>>,
 }
   claim every operator, group in @by_operator {
     every each in group { each.operator == operator }
+  }
+  claim every operator, group in @by_operator {
+    @counted.get(operator) is some(positions) and are_counted(positions, group)
   }
   claim every source, group in @by_source {
     every each in group { each.from == source }
@@ -48,11 +52,46 @@ pub fn Rules.new(signatures: [Signature<T>], conversions: [Conversion<T>]) -> Ru
   useful = conversions.filter(conversion => conversion.from != conversion.to)
   refuse_free_loops(useful)
 
+  by_operator = signatures.group_by(signature => signature.operator)
+  var counted = Map<Text, List<Size>>()
+  for operator, group in by_operator {
+    invariant every each, its_group in by_operator {
+      _rest.has(each) or counted.get(each) is some(positions) and are_counted(positions, its_group)
+    }
+
+    counted[operator] = counted_positions(group)
+  }
+
   Rules {
-    by_operator: signatures.group_by(signature => signature.operator),
+    by_operator,
+    counted,
     by_source: useful.group_by(conversion => conversion.from),
     by_target: useful.group_by(conversion => conversion.to),
   }
+}
+
+// A signature that's declared twice counts once. This gives the position of each one's lowest rank,
+// in the order that they were first declared.
+fn counted_positions<T: Key + Copy + Owned>(group: [Signature<T>]) -> List<Size> {
+  claim are_counted(result, group)
+
+  var lowest = Map<([T], read T), Size>()
+  lowest.reserve(group.size)
+  for at, signature in group {
+    invariant every types, position in lowest {
+      position < at and types == (group[position].parameters[..], group[position].returns)
+    }
+
+    invariant every done in 0..at {
+      lowest.get((group[done].parameters[..], group[done].returns)) is some(position)
+        and group[position].rank <= group[done].rank
+    }
+
+    edit kept = lowest.get_or_insert((signature.parameters[..], signature.returns), at)
+    if signature.rank < group[kept].rank { kept = at }
+  }
+
+  lowest.values()
 }
 
 fn refuse_free_loops<T: Key + Copy + Owned>(conversions: [Conversion<T>]) fails FreeLoop<T> {

@@ -31,6 +31,46 @@ spec fn Rules.has_sources(
   }
 }
 
+// Whether there's a list for each of the node's types, with only positions of types that feed it.
+spec fn Rules.are_ways_in(self, ways_in: [List<Size>], expr: Expr<T>, priced: Priced<T>) -> Bool {
+  ways_in.size == priced.scores.size and every to in 0..ways_in.size {
+    every from in ways_in[to] {
+      from < ways_in.size and @feeds(expr, priced.scores.key_at(from), priced.scores.key_at(to))
+    }
+  }
+}
+
+// Whether the conversion is in those lists, if it's a best one.
+spec fn Rules.has_way_in(
+  self,
+  ways_in: [List<Size>],
+  expr: Expr<T>,
+  priced: Priced<T>,
+  conversion: Conversion<T>,
+) -> Bool {
+  not @is_best_step(:convert(conversion), expr, priced, conversion.to)
+    or priced.scores.position(conversion.from) is some(from)
+      and priced.scores.position(conversion.to) is some(to)
+      and to < ways_in.size
+      and ways_in[to].has(from)
+}
+
+// Whether the positions lead to different signatures, and to each one's lowest rank.
+spec fn are_counted<T: Key + Copy + Owned>(positions: [Size], group: [Signature<T>]) -> Bool {
+  opaque
+  (every position in positions { position < group.size })
+    and (every later in 0..positions.size {
+      every earlier in 0..later { group[positions[earlier]] != group[positions[later]] }
+    })
+    and every each in group {
+      any position in positions {
+        group[position].parameters == each.parameters
+          and group[position].returns == each.returns
+          and group[position].rank <= each.rank
+      }
+    }
+}
+
 spec fn Rules.is_best_call(
   self,
   signature: Signature<T>,
