@@ -1,4 +1,4 @@
-import coerce { Conversion, Expr, FreeLoop, Rules, Signature, call }
+import coerce { Conversion, Expr, Rules, Signature, call }
 import ./orders { Kind, abs, language, neg, plus, price, qty, signature, times_price }
 
 test "a rank on either signature settles a tie in favor of the other" {
@@ -72,10 +72,10 @@ test "a signature that's declared at several ranks doesn't tie with itself" {
   expect ranked.rules().resolve(neg(qty()), :whole) is :typed(:call(used, _)) and used.rank == 1
 }
 
-test "a free loop is refused, whatever its ranks" {
+test "a loop that costs nothing is accepted if one of its steps has a rank" {
   there = Conversion<Text> { from: "a", to: "b", cost: 0, rank: each(0, 1) }
   back = Conversion<Text> { from: "b", to: "a", cost: 0, rank: 7 }
-  expect Rules<Text>.new([], [there, back]) fails FreeLoop { types: ["a", "b"] }
+  expect Rules<Text>.new([], [there, back]) succeeds
 }
 
 test "a declaration prints without its rank" {

@@ -6,7 +6,7 @@ test "a loop of free conversions is refused, and only its own types are named" {
   conversions = [free("char", "text"), free("text", "varchar"), free("varchar", "text")]
   expect Rules<Text>.new([], conversions) fails FreeLoop { types: ["text", "varchar"] }
   expect "{FreeLoop<Text> { types: ["text", "varchar"] }}"
-    == "the conversions between text, varchar form a loop that costs nothing, so give one of them a cost"
+    == "the conversions between text, varchar form a loop that costs nothing, so give one of them a cost or a rank"
 }
 
 test "a loop's types are named in the order that its conversions go" {
