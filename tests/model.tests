@@ -133,9 +133,13 @@ fn Language.check_reason(self, reason: Reason<Int>, blamed: Expr<Int>, wanted: I
   }
 }
 
+// The conversions that add nothing to a loop's total cost or its total rank.
+fn Language.free_steps(self) -> List<Conversion<Int>> {
+  @conversions.filter(each => Int(each.cost) + each.rank == 0 and each.from != each.to)
+}
+
 fn Language.has_free_loop(self) -> Bool {
-  free =
-    @conversions.filter(conversion => conversion.cost == 0 and conversion.from != conversion.to)
+  free = @free_steps()
 
   // A walk with more steps than there are types has to go around a loop.
   var ends = List.filled_by(type_count, n => n)
@@ -146,10 +150,10 @@ fn Language.has_free_loop(self) -> Bool {
   not ends.is_empty()
 }
 
-// Whether each type converts to the next for free, and the last to the first.
+// Whether each type converts to the next with no cost or rank, and the last to the first.
 fn Language.is_free_loop(self, types: [Int]) -> Bool {
   steps = List.filled_by(types.size, at => (types[at], types[(at + 1) % types.size]))
-  free = @conversions.filter(each => each.cost == 0).map(each => (each.from, each.to))
+  free = @free_steps().map(each => (each.from, each.to))
   types.size >= 2 and Set.of(types).size == types.size and steps.all(step => free.has(step))
 }
 
@@ -306,6 +310,22 @@ fn Language.add_ranks(edit self, edit rng: random.Rng) {
   }
 }
 
+// Joins two or more types in a loop that costs nothing, and gives most of its steps a rank.
+fn Language.add_aliases(edit self, edit rng: random.Rng) {
+  var types = List.filled_by(type_count, n => n)
+  rng.shuffle(edit types)
+  count = 2 + rng.below(type_count - 1)
+  for at in 0..count {
+    @conversions.push_unique(Conversion {
+      from: types[at],
+      to: types[(at + 1) % count],
+      cost: 0,
+      is_lossy: rng.below(4) == 0,
+      rank: u32(rng.below(3)),
+    })
+  }
+}
+
 // Pins some of the calls, mostly to a signature that's declared for their number of arguments.
 fn Language.add_pins(self, edit rng: random.Rng, edit expr: Expr<Int>) {
   :call(operator, arguments) = edit expr.node else return
@@ -324,7 +344,7 @@ fn place(path: [Size]) -> Str {
   if path.is_empty() { "at the root" } else { "inside" }
 }
 
-type Extras = plain | ranks | ranks_and_pins
+type Extras = plain | ranks | ranks_and_pins | aliases
 
 fn outcome_of(rules: Rules<Int>, expr: Expr<Int>, wanted: Int?) -> Outcome<Int> {
   if wanted is some(named) { rules.resolve(expr, named) } else { rules.infer(expr) }
@@ -338,10 +358,13 @@ fn places_of(rules: Rules<Int>, expr: Expr<Int>, wanted: Int?) -> List<Place<Int
 fn check_case(seed: u16, extras: Extras, names_type: Bool) -> Text {
   var rng = random.new(u64(seed))
   var language = random_language(edit rng)
-  size = 1 + rng.below(6)
+
+  // Aliases give each node many more typings to list.
+  size = 1 + rng.below(if extras == :aliases { 3 } else { 6 })
   var expr = random_expr(edit rng, size)
   wanted: Int? = if names_type { rng.below(type_count) } else { none }
   if extras != :plain { language.add_ranks(edit rng) }
+  if extras == :aliases { language.add_aliases(edit rng) }
   if extras == :ranks_and_pins { language.add_pins(edit rng, edit expr) }
 
   rules = Rules.new(language.signatures, language.conversions) catch refusal {
@@ -459,6 +482,48 @@ test "it agrees on a fixed run of cases with ranks and pins, and no wanted type"
   expect kinds.size == 19 and kinds.all((_, count) => count >= 10)
 }
 
+test "it agrees on a fixed run of cases with aliases, few of which are refused" {
+  set_time_limit(120s)
+  kinds = check_cases(5000, :aliases, names_type: each(true, false))
+  expect kinds.size >= 14 and kinds["free loop"] < 1000
+}
+
+// What a conversion may be declared with. The last two are declared twice.
+const costs_and_ranks: List<List<(u32, u32)>> = [
+  [],
+  [(0, 0)],
+  [(0, 1)],
+  [(1, 0)],
+  [(0, 1), (0, 0)],
+  [(0, 1), (1, 0)],
+]
+
+test "each way to join three types is refused just if a loop has no cost and no rank" {
+  pairs = [(0, 1), (1, 0), (1, 2), (2, 1), (0, 2), (2, 0)]
+  for chosen in 0..costs_and_ranks.size.pow(pairs.size) {
+    var language = Language { signatures: [], conversions: [] }, left = chosen
+    for (from, to) in pairs {
+      for (cost, rank) in costs_and_ranks[left % costs_and_ranks.size] {
+        language.conversions.push(Conversion { from, to, cost, rank })
+      }
+
+      left /= costs_and_ranks.size
+    }
+
+    language.check_loops()
+  }
+}
+
+// It's refused just if it has a free loop, and then a real one is named.
+fn Language.check_loops(self) {
+  _ = Rules<Int>.new([], @conversions) catch refusal {
+    expect @is_free_loop(refusal.types)
+    return
+  }
+
+  expect not @has_free_loop()
+}
+
 test "each way to join four types for free is refused just if it loops, and a real loop is named" {
   for chosen in 0..1 << (type_count * type_count) {
     var language = Language { signatures: [], conversions: [] }
@@ -471,11 +536,6 @@ test "each way to join four types for free is refused just if it loops, and a re
       })
     }
 
-    _ = Rules<Int>.new([], language.conversions) catch refusal {
-      expect language.is_free_loop(refusal.types)
-      continue
-    }
-
-    expect not language.has_free_loop()
+    language.check_loops()
   }
 }
