@@ -2,8 +2,6 @@
 
 ## Open questions about the spec
 - **Is the time to copy out a place's signatures extra too?** Listing ties should take about three times as long as typing, apart from copying each place's path and subtree. But if thousands of signatures tie among a few hundred types, just copying them takes longer than typing, and listing can take about four times as long. Here that copy counts as extra.
-- **With no wanted type, what if several types are equally good?** The ticket says to take "the type" with the lowest cost, but `one()` may be a whole or a decimal at the same cost and rank. Picking one would break rule 5, so here that's a tie at the root, which a rank, a pin or a wanted type settles.
-- **Should a free conversion of the result count as such a tie?** Here it does, since a free conversion ties with no conversion everywhere else. So if whole to decimal has cost 0 and rank 0, even `qty` is ambiguous with no wanted type. Giving that conversion a rank settles it.
 
 ## Rules that must always hold
 The *best* typings are those with the lowest cost and, among these, the lowest rank. A typing that doesn't keep my pins doesn't count as one. If I name a wanted type, only typings of that type count. If I don't, those of every type do.
@@ -18,11 +16,12 @@ The *best* typings are those with the lowest cost and, among these, the lowest r
 8. A pinned call gets exactly its pinned signature, or the expression is refused.
 9. Every disagreement between best typings is at or inside a listed place, and every listed place is a real tie.
 10. If I pass no limit, no depth of expression or of conversions causes a panic, even when I print the answer or ask its cost. That holds on a thread with 2 MiB of stack, in JavaScript and in Wasm, with types as large as a pair of texts.
+11. A language is refused exactly when it has a loop whose total cost and total rank are both 0, and the loop that's named is such a one.
 
 ## Other rules that a user would notice
 - A loss is allowed by node. I mark a node, and only that node's value may go through lossy conversions.
 - Conversions chain, and a chain costs the sum of its steps. So declaring whole to text and text to date also lets a whole number become a date.
-- A conversion may be free, but free conversions that lead around in a loop are refused, whatever their ranks.
+- A conversion from a type to itself is ignored, so it's never a loop. A lossy conversion can be part of one.
 - The default limit on levels is one number everywhere, and may not be under 512.
 - A signature or a conversion that's declared twice counts once, at its lowest rank, and doesn't tie with itself. A place lists such a signature where it was first declared, at any rank.
 - Two conversions may join the same types, such as a cheap lossy one and a costly exact one. At equal cost and rank they tie, wherever both are allowed.

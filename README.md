@@ -123,7 +123,7 @@ Your types can be a variant, as above, or Text or any other key.
 
 | Call | What it does |
 |-|-|
-| `Rules.new(signatures, conversions)` | Indexes a language, once for all its expressions. It fails with `FreeLoop` if conversions that cost 0 lead around in a loop. |
+| `Rules.new(signatures, conversions)` | Indexes a language, once for all its expressions. It fails with `FreeLoop` if conversions with cost 0 and rank 0 lead around in a loop. |
 | `leaf(label, type)`, `call(operator, arguments)` | Build an `Expr`. |
 | `expr.allowing_loss()` | Lets that node's value go through lossy conversions. Its arguments aren't affected. |
 | `expr.pinned(parameters, returns)` | Pins a call to one signature of its operator. It fails with `PinnedLeaf` on a leaf. |
@@ -141,6 +141,7 @@ Your types can be a variant, as above, or Text or any other key.
 - A path is the position of an argument at each level from the root, so you can follow it through your own syntax tree to a place in the source.
 - A reason is `:unknown_operator`, `:wrong_argument_count`, `:no_signature_fits` with the types that each argument can have, or `:not_wanted_type` with the types that the whole expression can have. For a pinned call, `:no_signature_fits` is replaced by `:undeclared_pin` with the pin, or `:pin_does_not_fit` with the pin and the types that each argument can have.
 - Conversions chain, and each step is a node of its own. A cost is a `u32`, and so is a rank.
+- For an alias, such as money for decimal, declare a conversion each way at cost 0 and rank 1. Going around then adds rank, so no best typing does.
 - For a literal that could be several types, use an operator with no parameters and a signature for each. For an operator with a varying number of arguments, declare a signature for each number.
 - By default a tree can have 512 levels (`max_levels`), counting the conversions that are inserted. A deeper one fails with `TooDeep`, and so does a tie if either of the typings that it would show is deeper. A refusal, `ties`, `infer_ties` and `costs` insert nothing, so only the expression's own levels count.
 - `resolve`, `infer`, `ties`, `infer_ties` and `costs` take a `level_limit` that replaces the 512, as in `rules.resolve(expr, wanted, level_limit: 4096)`. If the limit is more than the stack can hold, a deep tree panics. With types as large as a pair of Texts:
@@ -188,13 +189,13 @@ Also:
 The proofs hold for any rules and any expression, but they're only checked with Text, Int or the demo's variant as the types' names, and not with every possible key. The claims are in coerce.stet, parts/rules.stet and parts/trees.stet, and the words that they use are defined in parts/meaning.stet.
 
 ## What's only tested
-- That `Rules.new` finishes, refuses free loops and nothing else, and names a real loop.
+- That `Rules.new` finishes, refuses loops with no cost and no rank and nothing else, and names such a loop.
 - The order of a place's signatures, that pinning one keeps the cost and the rank, and that the first place is the one that `resolve` or `infer` reports.
 - That `infer` shows the same two typings of a tie, and lists a reason's types in the same order, as `resolve` does. Also that its two typings have different types if several types tie.
 - The printed text, and the helpers `leaf`, `call`, `allowing_loss`, `pinned` and `result_type`.
 - Speed. The proofs don't say how long a call takes.
 
-tests/model.tests compares the package with a list of every typing, on random languages with and without ranks, pins and a wanted type, and tries every way to join four types for free. tests/depth.tests tries each outcome on both sides of the depth limit. test/small_stack.sh does so with no limit passed, for deep calls and long chains of conversions, on a thread with 2 MiB of stack, as JavaScript and as Wasm. test/large.stet runs large and deep trees, formulas with many ties, and languages with many routes to a type, each under a limit on CPU time. test/tie_speed.sh times listing against typing, on languages that are large in different ways. Memory was only measured by hand.
+tests/model.tests compares the package with a list of every typing, on random languages with and without ranks, pins, aliases and a wanted type. It also tries every way to join four types for free, or three with a few costs and ranks. tests/depth.tests tries each outcome on both sides of the depth limit. test/small_stack.sh does so with no limit passed, for deep calls and long chains of conversions, on a thread with 2 MiB of stack, as JavaScript and as Wasm. test/large.stet runs large and deep trees, formulas with many ties, and languages with many routes to a type, each under a limit on CPU time. test/tie_speed.sh times listing against typing, on languages that are large in different ways. Memory was only measured by hand.
 
 ## What's checked at run time
 - A total that doesn't fit in 64 bits panics. That takes a tree of more than two billion nodes and conversions.

@@ -25,14 +25,14 @@ pub type Rules<T: Key + Copy + Owned> {
     @has_conversion(each) == (@by_target.get(each.to) is some(group) and group.has(each))
   }
 
-// Each of these types converts to the next for free, and the last to the first. A value could go
-// around any number of times, so it would have endlessly many equally cheap typings.
+// Each of these types converts to the next with cost 0 and rank 0, and the last to the first. A
+// value could go around any number of times, so it would have endlessly many equally good typings.
 pub data FreeLoop<T: Key + Copy + Owned> { types: List<T> }
 
 FreeLoop<T: Key + Copy + Owned + Shown> is Shown {
   fn text(self) -> Text {
     names = listed(@types, ", ")
-    "the conversions between {names} form a loop that costs nothing, so give one of them a cost"
+    "the conversions between {names} form a loop that costs nothing, so give one of them a cost or a rank"
   }
 }
 
@@ -95,8 +95,9 @@ fn counted_positions<T: Key + Copy + Owned>(group: [Signature<T>]) -> List<Size>
 }
 
 fn refuse_free_loops<T: Key + Copy + Owned>(conversions: [Conversion<T>]) fails FreeLoop<T> {
-  free =
-    conversions.filter(conversion => conversion.cost == 0).group_by(conversion => conversion.from)
+  free = conversions
+    .filter(conversion => conversion.score() == (0, 0))
+    .group_by(conversion => conversion.from)
 
   // A type with no free way out can't be on a loop, so it needs no node.
   types = free.keys()
