@@ -8,8 +8,9 @@ pub module
 import graph { Graph }
 
 part parts/trees, parts/rules, parts/costs, parts/choices, parts/ties, parts/places, parts/untypable
-part parts/meaning, parts/lemmas, parts/depth_lemmas, parts/reason_lemmas
-part parts/place_lemmas, parts/signature_lemmas, parts/infer_lemmas
+part parts/meaning
+part lemmas/rules, lemmas/pricing, lemmas/best_steps, lemmas/pins, lemmas/depth, lemmas/ambiguity
+part lemmas/blame, lemmas/places, lemmas/place_signatures, lemmas/infer
 
 // Trees are walked by recursion, so one with more levels than a call's `level_limit` fails with
 // TooDeep. This default fits in JavaScript, in Wasm and on a host's thread, with room to spare for

@@ -1,6 +1,26 @@
-// Why the types that a reason lists, in the order of their recorded scores, are the right ones.
+// Why a refusal blames the right subtree, and its reason lists the right types.
 
 part of coerce
+
+spec fn Rules.is_culprit(self, found: Culprit<T>, expr: Expr<T>) -> Bool {
+  expr.has_subtree(found.expr)
+    and @is_priced(found.priced, found.expr)
+    and not @is_typable(found.expr)
+    and found.size == found.expr.node_count()
+}
+
+spec fn Rules.is_leftmost(self, found: Culprit<T>, expr: Expr<T>) -> Bool {
+  expr.leads_to(found.path_up.reversed(), found.expr)
+    and @is_clear_left_of(expr, found.path_up.reversed(), found.size)
+}
+
+spec fn Rules.none_smaller(self, smallest: Culprit<T>?, expr: Expr<T>) -> Bool {
+  every each: Expr<T> {
+    if expr.has_subtree(each) and not @is_typable(each) {
+      smallest is some(found) and found.size <= each.node_count()
+    }
+  }
+}
 
 // Whether the list has each key of `scores` once, with the cheapest first.
 spec fn are_by_cost<T: Key + Copy + Owned>(types: [T], scores: Map<T, Score>) -> Bool {

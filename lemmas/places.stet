@@ -2,13 +2,6 @@
 
 part of coerce
 
-// Whether every best way to give the node the step's type has this step at its top.
-spec fn Rules.is_only_step(self, step: Step<T>, expr: Expr<T>, priced: Priced<T>) -> Bool {
-  @is_best_step(step, expr, priced, step.result_type()) and every other: Step<T> {
-    if @is_best_step(other, expr, priced, step.result_type()) { other == step }
-  }
-}
-
 // Whether the node has the same ties, whichever of the two types it's given.
 spec fn Rules.have_same_ties(self, expr: Expr<T>, first: T, second: T) -> Bool {
   every path: List<Size> { @is_tie(expr, first, path) == @is_tie(expr, second, path) }
@@ -34,109 +27,6 @@ spec fn Rules.are_covered(
       any place in places { place.path.is_prefix_of(above + path) }
     }
   }
-}
-
-// The typings that attain a recorded score are just the best ones.
-proof fn attaining_is_best<T: Key + Copy + Owned>(
-  rules: Rules<T>,
-  priced: Priced<T>,
-  expr: Expr<T>,
-  target: T,
-) {
-  require rules.is_priced(priced, expr)
-  claim every tree: Typed<T> {
-    rules.is_best(tree, expr, target) == rules.attains(tree, expr, priced, target)
-  }
-
-  no_typing_is_better(rules, priced, expr)
-}
-
-spec fn Rules.is_taken(self, step: Step<T>, expr: Expr<T>, priced: Priced<T>) -> Bool {
-  opaque
-  any tree: Typed<T> {
-    @attains(tree, expr, priced, step.result_type()) and tree.top() == step
-  }
-}
-
-// Each best step is at the top of some best typing.
-proof fn step_is_taken<T: Key + Copy + Owned>(
-  rules: Rules<T>,
-  priced: Priced<T>,
-  expr: Expr<T>,
-  step: Step<T>,
-) {
-  spec target = step.result_type()
-
-  require rules.is_priced(priced, expr), rules.is_best_step(step, expr, priced, target)
-
-  claim rules.is_taken(step, expr, priced)
-
-  match step {
-    :leaf(label, own_type) => top_is_taken(rules, priced, expr, :leaf(label, own_type))
-    :call(signature) => call_is_taken(rules, priced, expr, signature, [])
-    :convert(conversion) => {
-      prove every inner: Typed<T> {
-        if rules.attains(inner, expr, priced, conversion.from) {
-          rules.is_taken(step, expr, priced)
-        }
-      } by {
-        top_is_taken(rules, priced, expr, :convert(conversion, inner))
-      }
-
-      unfold rules.has_typing_at_score(expr, conversion.from, priced.scores[conversion.from])
-    }
-  }
-}
-
-proof fn top_is_taken<T: Key + Copy + Owned>(
-  rules: Rules<T>,
-  priced: Priced<T>,
-  expr: Expr<T>,
-  tree: Typed<T>,
-) {
-  require rules.attains(tree, expr, priced, tree.top().result_type())
-  claim rules.is_taken(tree.top(), expr, priced)
-}
-
-// Extends best typings of a call's first few arguments to one of the whole call.
-proof fn call_is_taken<T: Key + Copy + Owned>(
-  rules: Rules<T>,
-  priced: Priced<T>,
-  expr: Expr<T>,
-  signature: Signature<T>,
-  done: List<Typed<T>>,
-) {
-  spec written = expr.arguments()
-  spec parameters = signature.parameters
-
-  require rules.is_priced(priced, expr)
-  require rules.is_best_step(:call(signature), expr, priced, signature.returns)
-  require done.size <= written.size
-  require every at in 0..done.size { rules.is_typing(done[at], written[at], parameters[at]) }
-  require total_score(done) == lowest_total(parameters, priced.arguments, done.size)
-  decreases written.size - done.size
-
-  claim rules.is_taken(:call(signature), expr, priced)
-
-  if done.size == written.size {
-    top_is_taken(rules, priced, expr, :call(signature, done))
-    return
-  }
-
-  below = priced.arguments[done.size]
-  prove every next: Typed<T> {
-    if rules.attains(next, written[done.size], below, parameters[done.size]) {
-      rules.is_taken(:call(signature), expr, priced)
-    }
-  } by {
-    call_is_taken(rules, priced, expr, signature, done + [next])
-  }
-
-  unfold rules.has_typing_at_score(
-    written[done.size],
-    parameters[done.size],
-    below.scores[parameters[done.size]],
-  )
 }
 
 proof fn disagreement_is_tie<T: Key + Copy + Owned>(
@@ -318,31 +208,6 @@ proof fn tie_is_below<T: Key + Copy + Owned>(
       )
     }
   }
-}
-
-// Any best typing of an argument can replace another in a best typing of its call.
-proof fn argument_is_replaced<T: Key + Copy + Owned>(
-  rules: Rules<T>,
-  priced: Priced<T>,
-  expr: Expr<T>,
-  signature: Signature<T>,
-  arguments: List<Typed<T>>,
-  at: Int,
-  chosen: Typed<T>,
-) {
-  require rules.is_priced(priced, expr),
-    rules.attains(:call(signature, arguments), expr, priced, signature.returns)
-  require 0 <= at < arguments.size
-  require rules.is_best(chosen, expr.arguments()[at], signature.parameters[at])
-  claim rules.attains(
-    :call(signature, arguments.with_item_at(at, chosen)),
-    expr,
-    priced,
-    signature.returns,
-  )
-
-  attaining_is_best(rules, priced.arguments[at], expr.arguments()[at], signature.parameters[at])
-  parts_attain(rules, priced, :call(signature, arguments), expr, signature.returns)
 }
 
 proof fn tie_rises<T: Key + Copy + Owned>(

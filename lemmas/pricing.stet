@@ -1,4 +1,5 @@
-// What the two passes rely on, and the lemmas that connect it to the package's claims.
+// Why the pass up the tree records the lowest score of each type: no typing scores less, and some
+// typing scores just that.
 
 part of coerce
 
@@ -120,54 +121,6 @@ spec fn lowest_call<T: Key + Copy + Owned>(
   plus(lowest_total(signature.parameters, arguments, arguments.size), (0, signature.rank))
 }
 
-spec fn Step.result_type(self) -> T {
-  match self {
-    :leaf(_, own_type) => own_type
-    :call(signature) => signature.returns
-    :convert(conversion) => conversion.to
-  }
-}
-
-// Whether the step can be taken at this node, and gives the target type at its recorded score.
-spec fn Rules.is_best_step(
-  self,
-  step: Step<T>,
-  expr: Expr<T>,
-  priced: Priced<T>,
-  target: T,
-) -> Bool {
-  lowest = priced.scores.get(target) else return false
-  match step {
-    :leaf(label, own_type) =>
-      own_type == target and lowest == (0, 0) and expr.node == :leaf(label, own_type)
-    :call(signature) => @has_signature(signature)
-      and signature.returns == target
-      and expr.node is :call(operator, _)
-      and signature.operator == operator
-      and expr.keeps_pin(signature)
-      and fits(signature.parameters, priced.arguments)
-      and lowest == lowest_call(signature, priced.arguments)
-    :convert(conversion) => @has_conversion(conversion)
-      and conversion.to == target
-      and conversion.is_allowed(expr.allows_loss)
-      and priced.scores.get(conversion.from) is some(before)
-      and lowest == plus(before, conversion.score())
-  }
-}
-
-// Whether the tree is a typing that scores just what was recorded for its type.
-spec fn Rules.attains(self, tree: Typed<T>, expr: Expr<T>, priced: Priced<T>, target: T) -> Bool {
-  @is_typing(tree, expr, target)
-    and priced.scores.get(target) is some(lowest)
-    and tree.score() == lowest
-}
-
-spec fn Rules.is_alone(self, tree: Typed<T>, expr: Expr<T>, priced: Priced<T>, target: T) -> Bool {
-  every other: Typed<T> {
-    if @attains(other, expr, priced, target) { other == tree }
-  }
-}
-
 // No typing scores less than the pass up the tree recorded for its type.
 proof fn scores_are_lower_bounds<T: Key + Copy + Owned>(
   rules: Rules<T>,
@@ -238,151 +191,15 @@ proof fn totals_compare<T: Key + Copy + Owned>(
   if count > 0 { totals_compare(parameters, priced, trees, count - 1) }
 }
 
-// A best typing is a best step on top of best typings.
-proof fn parts_attain<T: Key + Copy + Owned>(
+proof fn typable_if_priced<T: Key + Copy + Owned>(
   rules: Rules<T>,
   priced: Priced<T>,
-  tree: Typed<T>,
   expr: Expr<T>,
-  target: T,
 ) {
-  require rules.is_priced(priced, expr), rules.attains(tree, expr, priced, target)
-  claim rules.is_best_step(tree.top(), expr, priced, target)
-  claim if tree is :convert(conversion, inner) {
-    rules.attains(inner, expr, priced, conversion.from)
-  }
+  require rules.is_priced(priced, expr)
+  claim rules.is_typable(expr) == not priced.scores.is_empty()
 
-  claim if tree is :call(signature, arguments) {
-    every at in 0..arguments.size {
-      rules.attains(
-        arguments[at],
-        expr.arguments()[at],
-        priced.arguments[at],
-        signature.parameters[at],
-      )
-    }
-  }
-
-  if tree is :call(signature, arguments) {
-    prove every at in 0..arguments.size {
-      is_at_most(priced.arguments[at].scores, signature.parameters[at], arguments[at].score())
-    } by {
-      scores_are_lower_bounds(
-        rules,
-        priced.arguments[at],
-        arguments[at],
-        expr.arguments()[at],
-        signature.parameters[at],
-      )
-    }
-
-    totals_compare(signature.parameters, priced.arguments, arguments, arguments.size)
-    prove arguments[..arguments.size] == arguments
-  }
-
-  if tree is :convert(conversion, inner) {
-    scores_are_lower_bounds(rules, priced, inner, expr, conversion.from)
-  }
-}
-
-// If a tree's top is the only best step, and its parts have no rivals, then it has none.
-proof fn same_parts<T: Key + Copy + Owned>(
-  rules: Rules<T>,
-  priced: Priced<T>,
-  tree: Typed<T>,
-  other: Typed<T>,
-  expr: Expr<T>,
-  target: T,
-) {
-  require rules.is_priced(priced, expr), rules.attains(tree, expr, priced, target)
-  require rules.attains(other, expr, priced, target)
-  require every step: Step<T> {
-    if rules.is_best_step(step, expr, priced, target) { step == tree.top() }
-  }
-
-  require if tree is :convert(conversion, inner) {
-    rules.is_alone(inner, expr, priced, conversion.from)
-  }
-
-  require if tree is :call(signature, arguments) {
-    every at in 0..arguments.size {
-      rules.is_alone(
-        arguments[at],
-        expr.arguments()[at],
-        priced.arguments[at],
-        signature.parameters[at],
-      )
-    }
-  }
-
-  claim other == tree
-
-  parts_attain(rules, priced, other, expr, target)
-}
-
-// Whether all best typings are the same as the tree, up to the node that the path leads to.
-spec fn Rules.is_settled_before(
-  self,
-  tree: Typed<T>,
-  expr: Expr<T>,
-  priced: Priced<T>,
-  target: T,
-  path: [Size],
-) -> Bool {
-  every other: Typed<T> {
-    if @attains(other, expr, priced, target) { tree.agrees_before(other, path) }
-  }
-}
-
-// If a tree's top is the only best step, its first tie is the first one in its parts.
-proof fn settled_at_top<T: Key + Copy + Owned>(
-  rules: Rules<T>,
-  priced: Priced<T>,
-  tree: Typed<T>,
-  expr: Expr<T>,
-  target: T,
-  path: [Size],
-) {
-  require rules.is_priced(priced, expr), rules.attains(tree, expr, priced, target)
-  require every step: Step<T> {
-    if rules.is_best_step(step, expr, priced, target) { step == tree.top() }
-  }
-
-  require match tree {
-    :leaf(_, _) => false
-    :call(signature, arguments) => path.first() is some(at)
-      and at < arguments.size
-      and rules.is_settled_before(
-        arguments[at],
-        expr.arguments()[at],
-        priced.arguments[at],
-        signature.parameters[at],
-        path[1..],
-      )
-      and every done in 0..at {
-        rules.is_alone(
-          arguments[done],
-          expr.arguments()[done],
-          priced.arguments[done],
-          signature.parameters[done],
-        )
-      }
-    :convert(conversion, inner) =>
-      rules.is_settled_before(inner, expr, priced, conversion.from, path)
-  }
-
-  claim rules.is_settled_before(tree, expr, priced, target, path)
-
-  prove every other: Typed<T> {
-    if rules.attains(other, expr, priced, target) { tree.agrees_before(other, path) }
-  } by {
-    parts_attain(rules, priced, other, expr, target)
-  }
-}
-
-spec fn Expr.has_path(self, path: [Size]) -> Bool {
-  at = path.first() else return true
-  @node is :call(_, arguments) and at < arguments.size and arguments[at].has_path(path[1..])
+  no_typing_is_better(rules, priced, expr)
 }
 
 // The next four lemmas show that each score that's recorded is that of some typing.
@@ -459,94 +276,4 @@ proof fn call_is_real<T: Key + Copy + Owned>(
   }
 
   unfold rules.has_typing_at_score(argument, parameter, lowest)
-}
-
-proof fn some_step_is_best<T: Key + Copy + Owned>(
-  rules: Rules<T>,
-  priced: Priced<T>,
-  expr: Expr<T>,
-  target: T,
-) {
-  require rules.is_priced(priced, expr), priced.scores.has(target)
-  claim any step: Step<T> { rules.is_best_step(step, expr, priced, target) }
-
-  prove every tree: Typed<T> {
-    if rules.attains(tree, expr, priced, target) {
-      rules.is_best_step(tree.top(), expr, priced, target)
-    }
-  } by {
-    parts_attain(rules, priced, tree, expr, target)
-  }
-}
-
-spec fn Rules.is_culprit(self, found: Culprit<T>, expr: Expr<T>) -> Bool {
-  expr.has_subtree(found.expr)
-    and @is_priced(found.priced, found.expr)
-    and not @is_typable(found.expr)
-    and found.size == found.expr.node_count()
-}
-
-spec fn Rules.is_leftmost(self, found: Culprit<T>, expr: Expr<T>) -> Bool {
-  expr.leads_to(found.path_up.reversed(), found.expr)
-    and @is_clear_left_of(expr, found.path_up.reversed(), found.size)
-}
-
-// Pushing a position on a path that goes up puts it at the front of the path that goes down.
-proof fn path_grows(path_up: [Size], at: Size) {
-  claim (path_up + [at]).reversed().first() == at
-  claim (path_up + [at]).reversed()[1..] == path_up.reversed()
-}
-
-spec fn Rules.none_smaller(self, smallest: Culprit<T>?, expr: Expr<T>) -> Bool {
-  every each: Expr<T> {
-    if expr.has_subtree(each) and not @is_typable(each) {
-      smallest is some(found) and found.size <= each.node_count()
-    }
-  }
-}
-
-proof fn typable_if_priced<T: Key + Copy + Owned>(
-  rules: Rules<T>,
-  priced: Priced<T>,
-  expr: Expr<T>,
-) {
-  require rules.is_priced(priced, expr)
-  claim rules.is_typable(expr) == not priced.scores.is_empty()
-
-  no_typing_is_better(rules, priced, expr)
-}
-
-proof fn typings_obey_pins<T: Key + Copy + Owned>(rules: Rules<T>, expr: Expr<T>, target: T) {
-  claim every tree: Typed<T> {
-    if rules.is_typing(tree, expr, target) { tree.obeys_pins(expr) }
-  } by {
-    prove every path: List<Size> {
-      if expr.pin_at(path) is some(pin) {
-        tree.signature_at(path) is some(used) and pin.names(used)
-      }
-    } by {
-      pin_is_obeyed(rules, tree, expr, target, path)
-    }
-  }
-}
-
-proof fn pin_is_obeyed<T: Key + Copy + Owned>(
-  rules: Rules<T>,
-  tree: Typed<T>,
-  expr: Expr<T>,
-  target: T,
-  path: [Size],
-) {
-  require rules.is_typing(tree, expr, target)
-  claim if expr.pin_at(path) is some(pin) {
-    tree.signature_at(path) is some(used) and pin.names(used)
-  }
-
-  if tree is :convert(conversion, inner) {
-    pin_is_obeyed(rules, inner, expr, conversion.from, path)
-  }
-
-  if tree is :call(signature, arguments) and path.first() is some(at) and at < arguments.size {
-    pin_is_obeyed(rules, arguments[at], expr.arguments()[at], signature.parameters[at], path[1..])
-  }
 }
