@@ -92,25 +92,11 @@ proof fn parts_attain<T: Key + Copy + Owned>(
     }
   }
 
+  scores_are_lower_bounds(rules, priced, tree, expr, target)
   if tree is :call(signature, arguments) {
-    prove every at in 0..arguments.size {
-      is_at_most(priced.arguments[at].scores, signature.parameters[at], arguments[at].score())
-    } by {
-      scores_are_lower_bounds(
-        rules,
-        priced.arguments[at],
-        arguments[at],
-        expr.arguments()[at],
-        signature.parameters[at],
-      )
-    }
-
+    // The arguments' total is the lowest that it can be, so none of them is over its own bound.
     totals_compare(signature.parameters, priced.arguments, arguments, arguments.size)
     prove arguments[..arguments.size] == arguments
-  }
-
-  if tree is :convert(conversion, inner) {
-    scores_are_lower_bounds(rules, priced, inner, expr, conversion.from)
   }
 }
 
@@ -154,7 +140,10 @@ proof fn step_is_taken<T: Key + Copy + Owned>(
 
   match step {
     :leaf(label, own_type) => top_is_taken(rules, priced, expr, :leaf(label, own_type))
-    :call(signature) => call_is_taken(rules, priced, expr, signature, [])
+    :call(signature) => {
+      call_is_real(rules, expr, signature, priced.arguments, [])
+      unfold rules.has_call_at_score(expr, signature, priced.scores[target])
+    }
     :convert(conversion) => {
       prove every inner: Typed<T> {
         if rules.attains(inner, expr, priced, conversion.from) {
@@ -177,47 +166,6 @@ proof fn top_is_taken<T: Key + Copy + Owned>(
 ) {
   require rules.attains(tree, expr, priced, tree.top().result_type())
   claim rules.is_taken(tree.top(), expr, priced)
-}
-
-// Extends best typings of a call's first few arguments to one of the whole call.
-proof fn call_is_taken<T: Key + Copy + Owned>(
-  rules: Rules<T>,
-  priced: Priced<T>,
-  expr: Expr<T>,
-  signature: Signature<T>,
-  done: List<Typed<T>>,
-) {
-  spec written = expr.arguments()
-  spec parameters = signature.parameters
-
-  require rules.is_priced(priced, expr)
-  require rules.is_best_step(:call(signature), expr, priced, signature.returns)
-  require done.size <= written.size
-  require every at in 0..done.size { rules.is_typing(done[at], written[at], parameters[at]) }
-  require total_score(done) == lowest_total(parameters, priced.arguments, done.size)
-  decreases written.size - done.size
-
-  claim rules.is_taken(:call(signature), expr, priced)
-
-  if done.size == written.size {
-    top_is_taken(rules, priced, expr, :call(signature, done))
-    return
-  }
-
-  below = priced.arguments[done.size]
-  prove every next: Typed<T> {
-    if rules.attains(next, written[done.size], below, parameters[done.size]) {
-      rules.is_taken(:call(signature), expr, priced)
-    }
-  } by {
-    call_is_taken(rules, priced, expr, signature, done + [next])
-  }
-
-  unfold rules.has_typing_at_score(
-    written[done.size],
-    parameters[done.size],
-    below.scores[parameters[done.size]],
-  )
 }
 
 // Any best typing of an argument can replace another in a best typing of its call.

@@ -61,56 +61,43 @@ proof fn parts_are_within<T: Key + Copy + Owned>(
         }
       }
     } by {
-      argument_is_within(rules, priced, expr, signature, levels, at, chosen, [])
+      argument_is_within(rules, priced, expr, signature, levels, at, chosen)
     }
   }
 }
 
-// Extends best typings of a call's first few arguments to one of the whole call, which has
-// `chosen` at `position`.
+// A best typing of an argument is in some best typing of its call, one level down.
 proof fn argument_is_within<T: Key + Copy + Owned>(
   rules: Rules<T>,
   priced: Priced<T>,
   expr: Expr<T>,
   signature: Signature<T>,
   levels: Int,
-  position: Int,
+  at: Int,
   chosen: Typed<T>,
-  done: List<Typed<T>>,
 ) {
-  spec written = expr.arguments()
-  spec parameters = signature.parameters
+  spec target = signature.returns
 
-  require rules.is_priced(priced, expr)
-  require rules.is_best_step(:call(signature), expr, priced, signature.returns)
-  require rules.all_within(expr, priced, signature.returns, levels)
-  require 0 <= position < written.size, done.size <= written.size
-  require rules.attains(chosen, written[position], priced.arguments[position], parameters[position])
-  require if position < done.size { done[position] == chosen }
-  require every at in 0..done.size { rules.is_typing(done[at], written[at], parameters[at]) }
-  require total_score(done) == lowest_total(parameters, priced.arguments, done.size)
-  decreases written.size - done.size
+  require rules.is_priced(priced, expr), rules.is_best_step(:call(signature), expr, priced, target)
+  require rules.all_within(expr, priced, target, levels), 0 <= at < expr.arguments().size
+  require rules.attains(
+    chosen,
+    expr.arguments()[at],
+    priced.arguments[at],
+    signature.parameters[at],
+  )
 
   claim chosen.is_within(levels - 1)
 
-  if done.size == written.size {
-    prove rules.attains(:call(signature, done), expr, priced, signature.returns)
-  } else if done.size == position {
-    argument_is_within(rules, priced, expr, signature, levels, position, chosen, done + [chosen])
-  } else {
-    below = priced.arguments[done.size]
-    prove every next: Typed<T> {
-      if rules.attains(next, written[done.size], below, parameters[done.size]) {
-        chosen.is_within(levels - 1)
-      }
-    } by {
-      argument_is_within(rules, priced, expr, signature, levels, position, chosen, done + [next])
+  attaining_is_best(rules, priced.arguments[at], expr.arguments()[at], signature.parameters[at])
+  step_is_taken(rules, priced, expr, :call(signature))
+  prove every tree: Typed<T> {
+    if rules.attains(tree, expr, priced, target) and tree.top() == :call(signature) {
+      chosen.is_within(levels - 1)
     }
-
-    unfold rules.has_typing_at_score(
-      written[done.size],
-      parameters[done.size],
-      below.scores[parameters[done.size]],
-    )
+  } by {
+    if tree is :call(_, arguments) {
+      argument_is_replaced(rules, priced, expr, signature, arguments, at, chosen)
+    }
   }
 }

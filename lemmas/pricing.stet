@@ -16,6 +16,21 @@ spec fn Rules.has_typing_at_score(self, expr: Expr<T>, wanted: T, score: Score) 
   any tree: Typed<T> { @is_typing(tree, expr, wanted) and tree.score() == score }
 }
 
+// The same, for a typing that has this signature at its top.
+spec fn Rules.has_call_at_score(
+  self,
+  expr: Expr<T>,
+  signature: Signature<T>,
+  score: Score,
+) -> Bool {
+  opaque
+  any tree: Typed<T> {
+    @is_typing(tree, expr, signature.returns)
+      and tree.top() == :call(signature)
+      and tree.score() == score
+  }
+}
+
 // At every node, each score is that of some typing, and no single step could lower it.
 spec fn Rules.is_priced(self, priced: Priced<T>, expr: Expr<T>) -> Bool {
   priced.arguments.size == expr.arguments().size
@@ -121,7 +136,7 @@ spec fn lowest_call<T: Key + Copy + Owned>(
   plus(lowest_total(signature.parameters, arguments, arguments.size), (0, signature.rank))
 }
 
-// No typing scores less than the pass up the tree recorded for its type.
+// No typing scores less than the pass up the tree recorded for its type, and nor do its parts.
 proof fn scores_are_lower_bounds<T: Key + Copy + Owned>(
   rules: Rules<T>,
   priced: Priced<T>,
@@ -131,6 +146,15 @@ proof fn scores_are_lower_bounds<T: Key + Copy + Owned>(
 ) {
   require rules.is_priced(priced, expr), rules.is_typing(tree, expr, target)
   claim is_at_most(priced.scores, target, tree.score())
+  claim if tree is :convert(conversion, inner) {
+    is_at_most(priced.scores, conversion.from, inner.score())
+  }
+
+  claim if tree is :call(signature, arguments) {
+    every at in 0..arguments.size {
+      is_at_most(priced.arguments[at].scores, signature.parameters[at], arguments[at].score())
+    }
+  }
 
   if tree is :call(signature, arguments) {
     prove every at in 0..arguments.size {
@@ -212,6 +236,7 @@ proof fn leaf_is_real<T: Key + Copy + Owned>(rules: Rules<T>, expr: Expr<T>) {
 proof fn witness<T: Key + Copy + Owned>(rules: Rules<T>, tree: Typed<T>, expr: Expr<T>, target: T) {
   require rules.is_typing(tree, expr, target)
   claim rules.has_typing_at_score(expr, target, tree.score())
+  claim if tree is :call(signature, _) { rules.has_call_at_score(expr, signature, tree.score()) }
 }
 
 proof fn conversion_is_real<T: Key + Copy + Owned>(
@@ -257,7 +282,7 @@ proof fn call_is_real<T: Key + Copy + Owned>(
 
   require total_score(done) == lowest_total(signature.parameters, priced, done.size)
   decreases priced.size - done.size
-  claim rules.has_typing_at_score(expr, signature.returns, lowest_call(signature, priced))
+  claim rules.has_call_at_score(expr, signature, lowest_call(signature, priced))
 
   if done.size == priced.size {
     witness(rules, :call(signature, done), expr, signature.returns)
@@ -269,7 +294,7 @@ proof fn call_is_real<T: Key + Copy + Owned>(
   lowest = priced[done.size].scores[parameter]
   prove every next: Typed<T> {
     if rules.is_typing(next, argument, parameter) and next.score() == lowest {
-      rules.has_typing_at_score(expr, signature.returns, lowest_call(signature, priced))
+      rules.has_call_at_score(expr, signature, lowest_call(signature, priced))
     }
   } by {
     call_is_real(rules, expr, signature, priced, done + [next])

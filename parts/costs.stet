@@ -34,6 +34,7 @@ fn Rules.price(self, expr: Expr<T>, levels: Int) -> Priced<T> fails TooDeep {
         }
       } by {
         call_is_real(self, expr, each, arguments, [])
+        unfold @has_call_at_score(expr, each, lowest_call(each, arguments))
       }
 
       scores = call_scores(expr, @signatures_of(operator), arguments)
