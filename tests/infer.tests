@@ -1,17 +1,13 @@
 // Types expressions with no wanted type.
 
-import coerce { Expr, Place, call }
-import ./orders { Kind, Language, language, neg, plus, price, qty, signature, times_price }
-
-fn one() -> Expr<Kind> { call("one", []) }
-fn less(left: Expr<Kind>, right: Expr<Kind>) -> Expr<Kind> { call("<", [left, right]) }
+import coerce { Place, call }
+import ./language {
+  Kind, Language, language, less, neg, one, plus, price, qty, signature, times_price,
+}
 
 // The shared language, with another cost and rank for whole to decimal.
-fn widening_at(cost: u32, rank: u32 = 0) -> Language {
-  var changed = language()
-  changed.conversions[0].cost = cost
-  changed.conversions[0].rank = rank
-  changed
+fn widening_at(cost: u32, rank: u32 = 0) -> Language<Kind> {
+  language().repricing(:whole, :decimal, cost, rank)
 }
 
 test "an expression takes its cheapest type" {
@@ -50,7 +46,7 @@ test "a pin is kept, though another type would cost less without it" {
 }
 
 test "a rank chooses among the cheapest types, and never buys a dearer one" {
-  ranked = language().ranking("one", :whole, 1)
+  ranked = language().ranking("one", [], :whole, rank: 1)
   expect ranked.inferred(neg(one())) == "neg(one(): decimal): decimal costs 0"
   expect ranked.inferred(plus(one(), qty())) == "+(one(): whole, qty: whole): whole costs 0"
 }
@@ -79,9 +75,9 @@ test "the limit on levels counts the conversions that are inserted" {
 }
 
 test "a worse type isn't taken because it fits the limit" {
-  var declared = widening_at(0)
-  declared.signatures.push(signature("f", [:decimal], :decimal))
-  declared.signatures.push(signature("f", [:whole], :bool, rank: 1))
+  declared = widening_at(0)
+    .with_signature("f", [:decimal], :decimal)
+    .with_signature("f", [:whole], :bool, rank: 1)
   expect declared.rules().resolve(call("f", [qty()]), :bool, level_limit: 2) is :typed(_)
   expect declared.rules().infer(call("f", [qty()]), level_limit: 2) fails TooDeep {}
 }
@@ -144,10 +140,10 @@ test "the list of ties counts only the expression's own levels" {
 
 test "types that tie make the root the one place, with the signatures of them all" {
   // The tie in the argument is inside that place.
-  var declared = language()
-  declared.signatures.push(signature("f", [:decimal], :text))
-  declared.signatures.push(signature("f", [:decimal], :whole, rank: 1))
-  declared.signatures.push(signature("f", [:decimal], :bool))
+  declared = language()
+    .with_signature("f", [:decimal], :text)
+    .with_signature("f", [:decimal], :whole, rank: 1)
+    .with_signature("f", [:decimal], :bool)
   expr = call("f", [neg(qty())])
   signatures = [signature("f", [:decimal], :text), signature("f", [:decimal], :bool)]
   expect declared.rules().infer_ties(expr) == [Place { path: [], subtree: expr, signatures }]

@@ -1,7 +1,7 @@
 import coerce { Expr, Pin, PinnedLeaf, Untypable, call }
-import ./orders { Kind, Language, abs, language, neg, plus, price, qty, signature, times_price }
+import ./language { Kind, Language, abs, language, neg, plus, price, qty, times_price }
 
-fn refusal(expr: Expr<Kind>, declared: Language = language()) -> Untypable<Kind> {
+fn refusal(expr: Expr<Kind>, declared: Language<Kind> = language()) -> Untypable<Kind> {
   :untypable(found) = declared.rules().resolve(expr, :decimal) else panic("{expr} was typed")
   found
 }
@@ -25,7 +25,7 @@ test "a call can be allowed a loss before or after it's pinned" {
 }
 
 test "a pin settles a tie, whatever the ranks" {
-  ranked = language().ranking("neg", :decimal, each(0, 9))
+  ranked = language().ranking("neg", [:decimal], :decimal, rank: each(0, 9))
   expect ranked.answer(times_price(neg(qty()).pinned([:decimal], :decimal)), :decimal)
     == "*(neg(qty: whole -> decimal): decimal, price: decimal): decimal costs 1"
 }
@@ -62,8 +62,7 @@ test "an unknown operator or a wrong number of arguments is reported before the 
 }
 
 test "one argument doesn't fit a declared pin for two" {
-  var declared = language()
-  declared.signatures.push(signature("+", [:whole], :whole))
+  declared = language().with_signature("+", [:whole], :whole)
   expect "{refusal(as_decimals(call("+", [qty()])), declared)}"
     == "can't type +(qty): its pin, from (decimal, decimal) to decimal, doesn't take (whole or decimal)"
 }

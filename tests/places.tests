@@ -1,5 +1,5 @@
 import coerce { Expr, Place }
-import ./orders { Kind, abs, language, neg, plus, qty, signature, times_price }
+import ./language { Kind, abs, language, neg, plus, qty, signature, times_price }
 
 fn paths(expr: Expr<Kind>, wanted: Kind = :decimal) -> List<List<Size>> {
   language().rules().ties(expr, wanted).map(place => place.path)
@@ -39,34 +39,38 @@ test "a refused expression has no places" {
 }
 
 test "a leaf that can be converted in two ways is a place with no signatures" {
-  tied = language().showing(:decimal, 5).showing(:whole, 6)
+  tied =
+    language().with_conversion(:decimal, :text, cost: 5).with_conversion(:whole, :text, cost: 6)
   expect tied.rules().ties(qty(), :text) == [Place { path: [], subtree: qty(), signatures: [] }]
 }
 
 test "a call that's only converted differently is a place with one signature" {
-  tied = language().showing(:decimal, 5).showing(:whole, 6)
+  tied =
+    language().with_conversion(:decimal, :text, cost: 5).with_conversion(:whole, :text, cost: 6)
   expr = plus(qty(), qty())
   signatures = [signature("+", [:whole, :whole], :whole)]
   expect tied.rules().ties(expr, :text) == [Place { path: [], subtree: expr, signatures }]
 }
 
 test "a place has the signatures under every chain of conversions that ties" {
-  expect language().showing(:decimal, 5).rules().ties(neg(qty()), :text)
+  expect language().with_conversion(:decimal, :text, cost: 5).rules().ties(neg(qty()), :text)
     == [either([], neg(qty()), "neg")]
 }
 
 test "a place leaves out a signature that only a higher rank uses" {
-  var declared = language().showing(:whole, 1)
-  declared.signatures.push(signature("neg", [:text], :decimal))
+  declared =
+    language().with_conversion(:whole, :text, cost: 1).with_signature("neg", [:text], :decimal)
   expect declared.rules().ties(neg(qty()), :decimal)[0].signatures.size == 3
 
-  declared.signatures[12].rank = 1
-  expect declared.rules().ties(neg(qty()), :decimal) == [either([], neg(qty()), "neg")]
+  ranked = declared.ranking("neg", [:text], :decimal, rank: 1)
+  expect ranked.rules().ties(neg(qty()), :decimal) == [either([], neg(qty()), "neg")]
 }
 
 test "a signature is listed once, at its lowest rank, where it was first declared" {
-  var declared = language().ranking("neg", :whole, 5)
-  for _ in 0..2 { declared.signatures.push(signature("neg", [:whole], :whole)) }
+  declared = language()
+    .ranking("neg", [:whole], :whole, rank: 5)
+    .with_signature("neg", [:whole], :whole)
+    .with_signature("neg", [:whole], :whole)
   expect declared.rules().ties(neg(qty()), :decimal) == [either([], neg(qty()), "neg")]
 }
 
@@ -81,7 +85,7 @@ test "16,384 ties are listed from left to right, and one rank settles them all" 
     expect place == either(path, neg(qty()), "neg")
   }
 
-  ranked = language().ranking("neg", :decimal, 1).rules()
+  ranked = language().ranking("neg", [:decimal], :decimal, rank: 1).rules()
   expect ranked.ties(expr, :decimal).is_empty()
   expect ranked.resolve(expr, :decimal) is :typed(tree) and tree.cost() == 16_384
 }

@@ -1,25 +1,24 @@
-import coerce { Conversion, Expr, Rules, Signature, call }
-import ./orders { Kind, abs, language, neg, plus, price, qty, signature, times_price }
+import coerce { Conversion, Rules, Signature }
+import ./language { Kind, abs, language, less, neg, one, plus, price, qty, times_price }
 
 test "a rank on either signature settles a tie in favor of the other" {
   expr = times_price(neg(qty()))
   expect language().rules().resolve(expr, :decimal) is :ambiguous(_)
-  expect language().ranking("neg", :decimal, 1).answer(expr, :decimal)
+  expect language().ranking("neg", [:decimal], :decimal, rank: 1).answer(expr, :decimal)
     == "*(neg(qty: whole): whole -> decimal, price: decimal): decimal costs 1"
-  expect language().ranking("neg", :whole, 1).answer(expr, :decimal)
+  expect language().ranking("neg", [:whole], :whole, rank: 1).answer(expr, :decimal)
     == "*(neg(qty: whole -> decimal): decimal, price: decimal): decimal costs 1"
 }
 
 test "a rank settles a tie that has no conversions" {
-  one: Expr<Kind> = call("one", [])
-  expr = call("<", [one, one])
+  expr = less(one(), one())
   expect language().rules().resolve(expr, :bool) is :ambiguous(tie) and tie.first.cost() == 0
-  expect language().ranking("one", :decimal, 1).answer(expr, :bool)
+  expect language().ranking("one", [], :decimal, rank: 1).answer(expr, :bool)
     == "<(one(): whole, one(): whole): bool costs 0"
 }
 
 test "no rank buys a dearer typing, or shows in a cost" {
-  ranked = language().ranking("+", :whole, 4_294_967_295)
+  ranked = language().ranking("+", [:whole, :whole], :whole, rank: 4_294_967_295)
   sum = plus(qty(), qty())
   expect ranked.answer(sum, :decimal) == "+(qty: whole, qty: whole): whole -> decimal costs 1"
 
@@ -30,15 +29,18 @@ test "no rank buys a dearer typing, or shows in a cost" {
 }
 
 test "no rank buys a loss that wasn't allowed" {
-  var ranked = language().showing(:decimal, 5, rank: 9)
-  ranked.conversions.push(Conversion { from: :decimal, to: :text, cost: 5, is_lossy: true })
+  ranked = language()
+    .with_conversion(:decimal, :text, cost: 5, rank: 9)
+    .with_conversion(:decimal, :text, cost: 5, is_lossy: true)
   expect ranked.answer(price(), :text) == "price: decimal -> text costs 5"
   expect ranked.answer(price().allowing_loss(), :text) == "price: decimal ~> text costs 5"
 }
 
 test "typings of equal total rank tie, and one of a higher rank isn't shown" {
-  ranked =
-    language().ranking("abs", :whole, 2).ranking("abs", :decimal, 1).ranking("neg", :decimal, 1)
+  ranked = language()
+    .ranking("abs", [:whole], :whole, rank: 2)
+    .ranking("abs", [:decimal], :decimal, rank: 1)
+    .ranking("neg", [:decimal], :decimal, rank: 1)
   expect ranked.answer(neg(abs(qty())), :decimal) == """
     neg(abs(qty)) is ambiguous, as these both cost 1:
       neg(abs(qty: whole): whole): whole -> decimal
@@ -47,28 +49,30 @@ test "typings of equal total rank tie, and one of a higher rank isn't shown" {
 }
 
 test "a rank counts at each use" {
-  one: Expr<Kind> = call("one", [])
-  var ranked = language().ranking("one", :whole, 2)
-  ranked.signatures[9] = signature("<", [:decimal, :decimal], :bool, rank: 3)
-  expect ranked.answer(call("<", [one, one]), :bool)
+  ranked = language()
+    .ranking("one", [], :whole, rank: 2)
+    .ranking("<", [:decimal, :decimal], :bool, rank: 3)
+  expect ranked.answer(less(one(), one()), :bool)
     == "<(one(): decimal, one(): decimal): bool costs 0"
 }
 
 test "a conversion's rank settles a tie between chains, and the lowest that's declared counts" {
-  chained = language().showing(:decimal, 5)
-  expect chained.showing(:whole, 6).rules().resolve(qty(), :text) is :ambiguous(_)
+  chained = language().with_conversion(:decimal, :text, cost: 5)
+  expect chained.with_conversion(:whole, :text, cost: 6).rules().resolve(qty(), :text)
+    is :ambiguous(_)
 
-  ranked = chained.showing(:whole, 6, rank: 1)
+  ranked = chained.with_conversion(:whole, :text, cost: 6, rank: 1)
   expect ranked.answer(qty(), :text) == "qty: whole -> decimal -> text costs 6"
-  expect ranked.showing(:whole, 6, rank: 0).rules().resolve(qty(), :text) is :ambiguous(_)
+  expect ranked.with_conversion(:whole, :text, cost: 6, rank: 0).rules().resolve(qty(), :text)
+    is :ambiguous(_)
 }
 
 test "a signature that's declared at several ranks doesn't tie with itself" {
-  var ranked = language().ranking("neg", :whole, 2)
-  for rank in [1, 3, 1] {
-    ranked.signatures.push(signature("neg", [:whole], :whole, u32(rank)))
-  }
-
+  ranked = language()
+    .ranking("neg", [:whole], :whole, rank: 2)
+    .with_signature("neg", [:whole], :whole, rank: 1)
+    .with_signature("neg", [:whole], :whole, rank: 3)
+    .with_signature("neg", [:whole], :whole, rank: 1)
   expect ranked.rules().resolve(neg(qty()), :whole) is :typed(:call(used, _)) and used.rank == 1
 }
 
