@@ -1,40 +1,36 @@
-import coerce { Conversion, Expr, Rules, call, leaf }
-import ./formulas { Kind, date, decimal, formula_rules, whole }
+import coerce { Expr, call, leaf }
+import ./language { Kind, Language, days, due, language, plus, price, qty }
 
 fn costs(expr: Expr<Kind>) -> List<(Kind, Int)> {
-  formula_rules().costs(expr).map((kind, cost) => (kind, cost)).sorted_by(((_, cost)) => cost)
+  language().rules().costs(expr).map((kind, cost) => (kind, cost)).sorted_by(((_, cost)) => cost)
 }
 
 test "a leaf has its own type for free, and others by chains of conversions" {
-  expect costs(whole("n")) == [(:whole, 0), (:decimal, 1), (:text, 6)]
+  expect costs(qty()) == [(:whole, 0), (:decimal, 1), (:text, 6)]
 }
 
 test "a lossy conversion only counts at a node that allows it" {
-  expect costs(decimal("x")) == [(:decimal, 0), (:text, 5)]
-  expect costs(decimal("x").allowing_loss()) == [(:decimal, 0), (:whole, 3), (:text, 5)]
+  expect costs(price()) == [(:decimal, 0), (:text, 5)]
+  expect costs(price().allowing_loss()) == [(:decimal, 0), (:whole, 3), (:text, 5)]
 }
 
 test "a call costs what its arguments do under the best signature for each type" {
-  expect costs(call("+", [whole("n"), decimal("x")])) == [(:decimal, 1), (:text, 6)]
-  expect costs(call("+", [whole("n"), whole("m")])) == [(:whole, 0), (:decimal, 1), (:text, 6)]
+  expect costs(plus(qty(), price())) == [(:decimal, 1), (:text, 6)]
+  expect costs(plus(qty(), days())) == [(:whole, 0), (:decimal, 1), (:text, 6)]
 }
 
 test "a call that no signature fits has no types" {
-  expect costs(call("+", [date("a"), date("b")])) == []
-  expect costs(call("+", [whole("n")])) == []
+  expect costs(plus(due(), due())) == []
+  expect costs(call("+", [qty()])) == []
   expect costs(call("unknown", [])) == []
 }
 
 test "a cheap chain beats a costly conversion that was found first" {
-  rules = Rules<Text>.new(
-    [],
-    [
-      Conversion { from: "a", to: "c", cost: 9 },
-      Conversion { from: "c", to: "d", cost: 1 },
-      Conversion { from: "a", to: "b", cost: 1 },
-      Conversion { from: "b", to: "c", cost: 1 },
-    ],
-  )
+  own = Language<Text> {}
+    .with_conversion("a", "c", cost: 9)
+    .with_conversion("c", "d", cost: 1)
+    .with_conversion("a", "b", cost: 1)
+    .with_conversion("b", "c", cost: 1)
 
-  expect rules.costs(leaf("x", "a")) == Map.of_pairs([("a", 0), ("b", 1), ("c", 2), ("d", 3)])
+  expect own.rules().costs(leaf("x", "a")) == Map.of_pairs([("a", 0), ("b", 1), ("c", 2), ("d", 3)])
 }

@@ -61,7 +61,7 @@ test "an expression with no type is refused as it is for any wanted type" {
   mismatched = plus(qty(), less(qty(), qty()))
   expect rules.infer(mismatched) is :untypable(found)
     and found.path == []
-    and found.reason == :no_signature_fits([[:whole, :decimal], [:bool]])
+    and found.reason == :no_signature_fits([[:whole, :decimal, :text], [:bool]])
 
   expr = each(unknown, mismatched, neg(price()).pinned([:whole], :whole))
   expect rules.infer(expr) == rules.resolve(expr, each(Kind.all))

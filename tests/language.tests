@@ -1,8 +1,8 @@
 // The formula language that the example tests share, with ways to change it and to ask about it.
 
-import coerce { Conversion, Expr, Outcome, Rules, Signature, call, leaf }
+import coerce { Ambiguity, Conversion, Expr, Outcome, Rules, Signature, Untypable, call, leaf }
 
-pub type Kind = whole | decimal | bool | text
+pub type Kind = whole | decimal | date | bool | text
 
 pub fn language() -> Language<Kind> {
   Language<Kind> {}
@@ -12,18 +12,28 @@ pub fn language() -> Language<Kind> {
     .with_signature("abs", [:decimal], :decimal)
     .with_signature("+", [:whole, :whole], :whole)
     .with_signature("+", [:decimal, :decimal], :decimal)
+    .with_signature("+", [:date, :whole], :date)
     .with_signature("*", [:whole, :whole], :whole)
     .with_signature("*", [:decimal, :decimal], :decimal)
     .with_signature("<", [:whole, :whole], :bool)
     .with_signature("<", [:decimal, :decimal], :bool)
+    .with_signature("&", [:text, :text], :text)
+    .with_signature("year", [:date], :whole)
+    .with_signature("today", [], :date)
     .with_signature("one", [], :whole)
     .with_signature("one", [], :decimal)
     .with_conversion(:whole, :decimal, cost: 1)
     .with_conversion(:decimal, :whole, cost: 3, is_lossy: true)
+    .with_conversion(:decimal, :text, cost: 5)
+    .with_conversion(:date, :text, cost: 4)
 }
 
 pub fn qty() -> Expr<Kind> { leaf("qty", :whole) }
+pub fn days() -> Expr<Kind> { leaf("days", :whole) }
 pub fn price() -> Expr<Kind> { leaf("price", :decimal) }
+pub fn tax() -> Expr<Kind> { leaf("tax", :decimal) }
+pub fn due() -> Expr<Kind> { leaf("due", :date) }
+pub fn note() -> Expr<Kind> { leaf("note", :text) }
 
 pub fn one() -> Expr<Kind> { call("one", []) }
 pub fn neg(argument: Expr<Kind>) -> Expr<Kind> { call("neg", [argument]) }
@@ -98,6 +108,18 @@ pub fn Language.answer(self, expr: Expr<T>, wanted: T) -> Text {
 
 // What `infer` gives, as text.
 pub fn Language.inferred(self, expr: Expr<T>) -> Text { shown(@rules().infer(expr)) }
+
+// What `resolve` gives, for an expression that it has to find ambiguous.
+pub fn Language.ambiguity(self, expr: Expr<T>, wanted: T) -> Ambiguity<T> {
+  :ambiguous(tie) = @rules().resolve(expr, wanted) else panic("{expr} isn't ambiguous")
+  tie
+}
+
+// What `resolve` gives, for an expression that it has to refuse.
+pub fn Language.refusal(self, expr: Expr<T>, wanted: T) -> Untypable<T> {
+  :untypable(problem) = @rules().resolve(expr, wanted) else panic("{expr} isn't refused")
+  problem
+}
 
 pub fn shown<T: Key + Copy + Owned + Shown>(outcome: Outcome<T>) -> Text {
   match outcome {

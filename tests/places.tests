@@ -39,22 +39,19 @@ test "a refused expression has no places" {
 }
 
 test "a leaf that can be converted in two ways is a place with no signatures" {
-  tied =
-    language().with_conversion(:decimal, :text, cost: 5).with_conversion(:whole, :text, cost: 6)
+  tied = language().with_conversion(:whole, :text, cost: 6)
   expect tied.rules().ties(qty(), :text) == [Place { path: [], subtree: qty(), signatures: [] }]
 }
 
 test "a call that's only converted differently is a place with one signature" {
-  tied =
-    language().with_conversion(:decimal, :text, cost: 5).with_conversion(:whole, :text, cost: 6)
+  tied = language().with_conversion(:whole, :text, cost: 6)
   expr = plus(qty(), qty())
   signatures = [signature("+", [:whole, :whole], :whole)]
   expect tied.rules().ties(expr, :text) == [Place { path: [], subtree: expr, signatures }]
 }
 
 test "a place has the signatures under every chain of conversions that ties" {
-  expect language().with_conversion(:decimal, :text, cost: 5).rules().ties(neg(qty()), :text)
-    == [either([], neg(qty()), "neg")]
+  expect language().rules().ties(neg(qty()), :text) == [either([], neg(qty()), "neg")]
 }
 
 test "a place leaves out a signature that only a higher rank uses" {

@@ -25,12 +25,12 @@ test "no rank buys a dearer typing, or shows in a cost" {
   // The ranks add up to more than any one can be.
   sums = plus(sum, sum)
   expect ranked.answer(sums, :decimal).ends_with("): whole -> decimal costs 1")
-  expect ranked.rules().costs(sums) == Map.of_pairs([(Kind.whole, 0), (:decimal, 1)])
+  expect ranked.rules().costs(sums) == Map.of_pairs([(Kind.whole, 0), (:decimal, 1), (:text, 6)])
 }
 
 test "no rank buys a loss that wasn't allowed" {
   ranked = language()
-    .with_conversion(:decimal, :text, cost: 5, rank: 9)
+    .repricing(:decimal, :text, cost: 5, rank: 9)
     .with_conversion(:decimal, :text, cost: 5, is_lossy: true)
   expect ranked.answer(price(), :text) == "price: decimal -> text costs 5"
   expect ranked.answer(price().allowing_loss(), :text) == "price: decimal ~> text costs 5"
@@ -57,11 +57,10 @@ test "a rank counts at each use" {
 }
 
 test "a conversion's rank settles a tie between chains, and the lowest that's declared counts" {
-  chained = language().with_conversion(:decimal, :text, cost: 5)
-  expect chained.with_conversion(:whole, :text, cost: 6).rules().resolve(qty(), :text)
+  expect language().with_conversion(:whole, :text, cost: 6).rules().resolve(qty(), :text)
     is :ambiguous(_)
 
-  ranked = chained.with_conversion(:whole, :text, cost: 6, rank: 1)
+  ranked = language().with_conversion(:whole, :text, cost: 6, rank: 1)
   expect ranked.answer(qty(), :text) == "qty: whole -> decimal -> text costs 6"
   expect ranked.with_conversion(:whole, :text, cost: 6, rank: 0).rules().resolve(qty(), :text)
     is :ambiguous(_)

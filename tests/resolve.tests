@@ -1,94 +1,80 @@
-import coerce { Conversion, Expr, Rules, Signature, call, leaf }
-import ./formulas { Kind, date, decimal, formula_rules, signature, text, whole }
-
-// The typed tree as text, or none if there's no single cheapest one.
-fn resolved(expr: Expr<Kind>, wanted: Kind, rules: Rules<Kind> = formula_rules()) -> Text? {
-  :typed(tree) = rules.resolve(expr, wanted) else return none
-  "{tree}"
-}
+import coerce { call, leaf }
+import ./language { Kind, Language, abs, days, due, language, note, plus, price, qty, tax }
 
 test "an expression that needs no conversion gets none" {
-  expect resolved(whole("n"), :whole) == "n: whole"
-  expect resolved(call("+", [call("today", []), whole("7")]), :date)
-    == "+(today(): date, 7: whole): date"
+  expect language().answer(qty(), :whole) == "qty: whole costs 0"
+  expect language().answer(plus(call("today", []), days()), :date)
+    == "+(today(): date, days: whole): date costs 0"
 }
 
 test "an argument is converted to the type that its operator declares" {
-  expect resolved(call("+", [whole("n"), decimal("x")]), :decimal)
-    == "+(n: whole -> decimal, x: decimal): decimal"
+  expect language().answer(plus(qty(), price()), :decimal)
+    == "+(qty: whole -> decimal, price: decimal): decimal costs 1"
 }
 
 test "one conversion of the result beats two of the arguments" {
-  expect resolved(call("+", [whole("n"), whole("m")]), :decimal)
-    == "+(n: whole, m: whole): whole -> decimal"
+  expect language().answer(plus(qty(), days()), :decimal)
+    == "+(qty: whole, days: whole): whole -> decimal costs 1"
 }
 
 test "conversions chain, and each step is a node" {
-  expect resolved(call("&", [text("label"), whole("n")]), :text)
-    == "&(label: text, n: whole -> decimal -> text): text"
+  expect language().answer(call("&", [note(), qty()]), :text)
+    == "&(note: text, qty: whole -> decimal -> text): text costs 6"
 }
 
 test "the best conversion deep inside depends on what's wanted above" {
-  rules = Rules<Kind>.new(
-    [signature("abs", [:whole], :whole), signature("abs", [:decimal], :decimal)],
-    [
-      Conversion { from: :text, to: :whole, cost: 1 },
-      Conversion { from: :text, to: :decimal, cost: 2 },
-    ],
-  )
+  own = Language<Kind> {}
+    .with_signature("abs", [:whole], :whole)
+    .with_signature("abs", [:decimal], :decimal)
+    .with_conversion(:text, :whole, cost: 1)
+    .with_conversion(:text, :decimal, cost: 2)
 
-  expr = call("abs", [call("abs", [text("cell")])])
-  expect resolved(expr, :whole, rules) == "abs(abs(cell: text -> whole): whole): whole"
-  expect resolved(expr, :decimal, rules) == "abs(abs(cell: text -> decimal): decimal): decimal"
+  expr = abs(abs(note()))
+  expect own.answer(expr, :whole) == "abs(abs(note: text -> whole): whole): whole costs 1"
+  expect own.answer(expr, :decimal) == "abs(abs(note: text -> decimal): decimal): decimal costs 2"
 }
 
 test "a lossy conversion goes only where it's allowed, even if it would be cheaper elsewhere" {
-  expect resolved(call("+", [decimal("x"), decimal("y")]), :whole) is none
-  expect resolved(call("+", [decimal("x"), decimal("y")]).allowing_loss(), :whole)
-    == "+(x: decimal, y: decimal): decimal ~> whole"
-  expect resolved(call("+", [decimal("x").allowing_loss(), decimal("y").allowing_loss()]), :whole)
-    == "+(x: decimal ~> whole, y: decimal ~> whole): whole"
+  expect language().answer(plus(price(), tax()), :whole)
+    == "can't type +(price, tax): it can be decimal or text, but not whole"
+  expect language().answer(plus(price(), tax()).allowing_loss(), :whole)
+    == "+(price: decimal, tax: decimal): decimal ~> whole costs 3"
+  expect language().answer(plus(price().allowing_loss(), tax().allowing_loss()), :whole)
+    == "+(price: decimal ~> whole, tax: decimal ~> whole): whole costs 6"
 }
 
 test "allowing a loss at a call doesn't allow one in its arguments" {
-  expect resolved(call("+", [date("due"), decimal("x")]).allowing_loss(), :date) is none
+  expect language().answer(plus(due(), price()).allowing_loss(), :date)
+    == "can't type +(due, price): no signature takes (date or text, decimal or text)"
 }
 
 test "a lossy and an exact conversion may join the same types" {
-  rules = Rules<Kind>.new(
-    [],
-    [
-      Conversion { from: :decimal, to: :text, cost: 1, is_lossy: true },
-      Conversion { from: :decimal, to: :text, cost: 2 },
-    ],
-  )
+  own = Language<Kind> {}
+    .with_conversion(:decimal, :text, cost: 1, is_lossy: true)
+    .with_conversion(:decimal, :text, cost: 2)
 
-  expect resolved(decimal("x"), :text, rules) == "x: decimal -> text"
-  expect resolved(decimal("x").allowing_loss(), :text, rules) == "x: decimal ~> text"
+  expect own.answer(price(), :text) == "price: decimal -> text costs 2"
+  expect own.answer(price().allowing_loss(), :text) == "price: decimal ~> text costs 1"
 }
 
 test "a free conversion is still made explicit" {
-  rules = Rules<Kind>.new([], [Conversion { from: :whole, to: :decimal, cost: 0 }])
-  expect resolved(whole("n"), :decimal, rules) == "n: whole -> decimal"
+  own = Language<Kind> {}.with_conversion(:whole, :decimal, cost: 0)
+  expect own.answer(qty(), :decimal) == "qty: whole -> decimal costs 0"
 }
 
 test "a total can be larger than any one cost" {
   cost = u32.max_value()
-  rules = Rules<Text>.new(
-    [Signature { operator: "pair", parameters: ["b", "b"], returns: "b" }],
-    [Conversion { from: "a", to: "b", cost }],
-  )
-
-  expect rules.resolve(call("pair", [leaf("x", "a"), leaf("y", "a")]), "b") is :typed(tree)
+  own = Language<Text> {}.with_signature("pair", ["b", "b"], "b").with_conversion("a", "b", cost)
+  expect own.rules().resolve(call("pair", [leaf("x", "a"), leaf("y", "a")]), "b") is :typed(tree)
     and tree.cost() == 8_589_934_590
 }
 
 test "a literal that could be several types takes the one that's needed" {
-  rules = Rules<Kind>.new(
-    [signature("0", [], :whole), signature("0", [], :decimal)],
-    [Conversion { from: :whole, to: :decimal, cost: 1 }],
-  )
+  own = Language<Kind> {}
+    .with_signature("0", [], :whole)
+    .with_signature("0", [], :decimal)
+    .with_conversion(:whole, :decimal, cost: 1)
 
-  expect resolved(call("0", []), :whole, rules) == "0(): whole"
-  expect resolved(call("0", []), :decimal, rules) == "0(): decimal"
+  expect own.answer(call("0", []), :whole) == "0(): whole costs 0"
+  expect own.answer(call("0", []), :decimal) == "0(): decimal costs 0"
 }

@@ -1,82 +1,73 @@
-import coerce { Ambiguity, Conversion, Expr, Rules, call }
-import ./formulas { Kind, date, decimal, formula_rules, signature, text, whole }
-
-fn ambiguity(
-  expr: Expr<Kind>,
-  wanted: Kind,
-  rules: Rules<Kind> = formula_rules(),
-) -> Ambiguity<Kind> {
-  :ambiguous(found) = rules.resolve(expr, wanted) else panic("{expr} isn't ambiguous")
-  found
-}
+import coerce { call }
+import ./language { Kind, Language, abs, due, language, note, plus, price, qty, tax }
 
 test "converting before or after a call at the same cost is ambiguous, and both are shown" {
-  expect "{ambiguity(call("abs", [whole("n")]), :decimal)}" == """
-    abs(n) is ambiguous, as these both cost 1:
-      abs(n: whole): whole -> decimal
-      abs(n: whole -> decimal): decimal
+  expect "{language().ambiguity(abs(qty()), :decimal)}" == """
+    abs(qty) is ambiguous, as these both cost 1:
+      abs(qty: whole): whole -> decimal
+      abs(qty: whole -> decimal): decimal
     """
 }
 
 test "a tie deep inside is pointed to, and both typings are of the whole tree" {
-  tied = call("abs", [whole("n")])
-  found = ambiguity(call("&", [text("t"), call("+", [tied, decimal("x")])]), :text)
+  tied = abs(qty())
+  found = language().ambiguity(call("&", [note(), plus(tied, price())]), :text)
 
   expect found.path == [1, 0] and found.subtree == tied
   expect "{found.first}"
-    == "&(t: text, +(abs(n: whole): whole -> decimal, x: decimal): decimal -> text): text"
+    == "&(note: text, +(abs(qty: whole): whole -> decimal, price: decimal): decimal -> text): text"
   expect "{found.second}"
-    == "&(t: text, +(abs(n: whole -> decimal): decimal, x: decimal): decimal -> text): text"
+    == "&(note: text, +(abs(qty: whole -> decimal): decimal, price: decimal): decimal -> text): text"
 }
 
 test "a tie in a type that the cheapest typing doesn't use isn't reported" {
-  expr = call("+", [date("due"), call("abs", [whole("n")])])
-  expect formula_rules().resolve(expr, :date) is :typed(_)
+  expr = plus(due(), abs(qty()))
+  expect language().rules().resolve(expr, :date) is :typed(_)
 }
 
 test "of several ties, the first in reading order is reported" {
-  tied = call("abs", [whole("n")])
-  expect ambiguity(call("&", [tied, tied]), :text).path == [0]
+  tied = abs(qty())
+  expect language().ambiguity(call("&", [tied, tied]), :text).path == [0]
 }
 
 test "a tie at a call comes before one in its arguments" {
-  tied = call("abs", [whole("n")])
-  expect ambiguity(call("abs", [call("+", [tied, decimal("x")])]), :decimal).path == [0, 0]
-  expect ambiguity(call("abs", [call("abs", [tied])]), :decimal).path == []
+  tied = abs(qty())
+  expect language().ambiguity(abs(plus(tied, price())), :decimal).path == [0, 0]
+  expect language().ambiguity(abs(abs(tied)), :decimal).path == []
 }
 
 test "a deep tie on the left comes before a shallow one on the right" {
-  tied = call("abs", [whole("n")])
-  deep = call("+", [decimal("x"), call("+", [decimal("y"), tied])])
-  expect ambiguity(call("+", [deep, tied]), :decimal).path == [0, 1, 1]
+  tied = abs(qty())
+  deep = plus(price(), plus(tax(), tied))
+  expect language().ambiguity(plus(deep, tied), :decimal).path == [0, 1, 1]
 }
 
 test "two equally cheap chains of conversions are ambiguous" {
-  rules = Rules<Kind>.new(
-    [],
-    [
-      Conversion { from: :whole, to: :text, cost: 3 },
-      Conversion { from: :whole, to: :decimal, cost: 1 },
-      Conversion { from: :decimal, to: :text, cost: 2 },
-    ],
-  )
+  own = Language<Kind> {}
+    .with_conversion(:whole, :text, cost: 3)
+    .with_conversion(:whole, :decimal, cost: 1)
+    .with_conversion(:decimal, :text, cost: 2)
 
-  found = ambiguity(whole("n"), :text, rules)
-  expect "{found.first}" == "n: whole -> decimal -> text" and "{found.second}" == "n: whole -> text"
+  found = own.ambiguity(qty(), :text)
+  expect "{found.first}" == "qty: whole -> decimal -> text"
+    and "{found.second}" == "qty: whole -> text"
 }
 
 test "a free conversion ties with no conversion" {
-  rules = Rules<Kind>.new(
-    [signature("show", [:whole], :text), signature("show", [:decimal], :text)],
-    [Conversion { from: :whole, to: :decimal, cost: 0 }],
-  )
+  own = Language<Kind> {}
+    .with_signature("show", [:whole], :text)
+    .with_signature("show", [:decimal], :text)
+    .with_conversion(:whole, :decimal, cost: 0)
 
-  expect ambiguity(call("show", [whole("n")]), :text, rules).second.cost() == 0
+  expect own.ambiguity(call("show", [qty()]), :text).second.cost() == 0
 }
 
 test "a rule that's declared twice doesn't tie with itself" {
-  show = signature("show", [:decimal], :text)
-  widen = Conversion<Kind> { from: :whole, to: :decimal, cost: 1 }
-  rules = Rules<Kind>.new([show, show], [widen, widen])
-  expect rules.resolve(call("show", [whole("n")]), :text) is :typed(_)
+  own = Language<Kind> {}
+    .with_signature("show", [:decimal], :text)
+    .with_signature("show", [:decimal], :text)
+    .with_conversion(:whole, :decimal, cost: 1)
+    .with_conversion(:whole, :decimal, cost: 1)
+
+  expect own.rules().resolve(call("show", [qty()]), :text) is :typed(_)
 }

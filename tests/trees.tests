@@ -1,6 +1,5 @@
-import coerce { Conversion, Expr, Signature, Typed, call, leaf }
-
-type Kind = whole | decimal
+import coerce { Conversion, Expr, Typed, call, leaf }
+import ./language { Kind, abs, price, signature }
 
 test "an expression prints as nested calls" {
   expr: Expr<Kind> = call("+", [leaf("count", :whole), call("pi", [])])
@@ -8,16 +7,14 @@ test "an expression prints as nested calls" {
 }
 
 test "allowing a loss marks one node, and not its arguments" {
-  price: Expr<Kind> = leaf("price", :decimal)
-  expect call("abs", [price]).allowing_loss()
-    == Expr { node: :call("abs", [price]), allows_loss: true }
-  expect not price.allows_loss
+  expect abs(price()).allowing_loss() == Expr { node: :call("abs", [price()]), allows_loss: true }
+  expect not price().allows_loss
 }
 
 test "a typed tree prints every type, and marks the lossy conversions" {
   widen = Conversion<Kind> { from: :whole, to: :decimal, cost: 1 }
   truncate = Conversion<Kind> { from: :decimal, to: :whole, cost: 3, is_lossy: true }
-  add = Signature<Kind> { operator: "+", parameters: [:decimal, :decimal], returns: :decimal }
+  add = signature("+", [:decimal, :decimal], :decimal)
   sum: Typed<Kind> = :call(add, [:convert(widen, :leaf("count", :whole)), :leaf("2.5", :decimal)])
   truncated: Typed<Kind> = :convert(truncate, sum)
 
