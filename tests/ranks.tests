@@ -1,4 +1,4 @@
-import coerce { Conversion, Rules, Signature }
+import coerce { Conversion, Signature }
 import ./language { Kind, abs, language, less, neg, one, plus, price, qty, times_price }
 
 test "a rank on either signature settles a tie in favor of the other" {
@@ -73,12 +73,6 @@ test "a signature that's declared at several ranks doesn't tie with itself" {
     .with_signature("neg", [:whole], :whole, rank: 3)
     .with_signature("neg", [:whole], :whole, rank: 1)
   expect ranked.rules().resolve(neg(qty()), :whole) is :typed(:call(used, _)) and used.rank == 1
-}
-
-test "a loop that costs nothing is accepted if one of its steps has a rank" {
-  there = Conversion<Text> { from: "a", to: "b", cost: 0, rank: each(0, 1) }
-  back = Conversion<Text> { from: "b", to: "a", cost: 0, rank: 7 }
-  expect Rules<Text>.new([], [there, back]) succeeds
 }
 
 test "a declaration prints without its rank" {

@@ -1,3 +1,5 @@
+// Which loops of conversions get a language refused.
+
 import coerce { Conversion, FreeLoop, Rules }
 
 fn free(from: Str, to: Str) -> Conversion<Text> { Conversion { from, to, cost: 0 } }
@@ -24,6 +26,21 @@ test "a loop is accepted if one of its steps has a cost" {
     [],
     [free("a", "b"), free("b", "c"), Conversion { ..free("c", "a"), cost: 1 }],
   )
+}
+
+test "a loop that costs nothing is accepted if one of its steps has a rank" {
+  there = Conversion { ..free("a", "b"), rank: each(0, 1) }
+  back = Conversion { ..free("b", "a"), rank: 7 }
+  expect Rules<Text>.new([], [there, back]) succeeds
+}
+
+test "a conversion that's declared twice closes a free loop at its lowest rank" {
+  var conversions: List<Conversion<Text>> = [
+    free("a", "b"),
+    Conversion { ..free("b", "a"), rank: 1 },
+  ]
+  conversions.insert(each(0, 2), free("b", "a"))
+  expect Rules<Text>.new([], conversions) fails FreeLoop { types: ["a", "b"] | ["b", "a"] }
 }
 
 test "free conversions may meet without forming a loop" {
