@@ -38,3 +38,20 @@ test "with no rank on the way out, a value is ambiguous at its root" {
     and "{tie.second}" == "fee: money -> decimal"
   expect rules.infer_ties(fee()).map(place => place.path) == [[]]
 }
+
+test "three aliases need just one rank, and a value goes only as far around as it has to" {
+  ring = Language<Text> {}.with_signature("+", ["decimal", "decimal"], "decimal")
+    .with_conversion("money", "decimal", cost: 0)
+    .with_conversion("decimal", "amount", cost: 0)
+    .with_conversion("amount", "money", cost: 0, rank: 1)
+
+  tip = leaf<Text>("tip", "amount")
+  sum = call("+", [tip, leaf("price", "decimal")])
+  expect ring.answer(sum, "money")
+    == "+(tip: amount -> money -> decimal, price: decimal): decimal -> amount -> money costs 0"
+  expect ring.inferred(tip) == "tip: amount costs 0"
+  expect ring.rules().infer(sum) is :ambiguous(tie)
+    and tie.path.is_empty()
+    and tie.first.result_type() == "decimal"
+    and tie.second.result_type() == "amount"
+}

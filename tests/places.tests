@@ -1,5 +1,5 @@
-import coerce { Expr, Place }
-import ./language { Kind, abs, language, neg, plus, qty, signature, times_price }
+import coerce { Expr, Place, call, leaf }
+import ./language { Kind, Language, abs, language, neg, plus, qty, signature, times_price }
 
 fn paths(expr: Expr<Kind>, wanted: Kind = :decimal) -> List<List<Size>> {
   language().rules().ties(expr, wanted).map(place => place.path)
@@ -69,6 +69,20 @@ test "a signature is listed once, at its lowest rank, where it was first declare
     .with_signature("neg", [:whole], :whole)
     .with_signature("neg", [:whole], :whole)
   expect declared.rules().ties(neg(qty()), :decimal) == [either([], neg(qty()), "neg")]
+}
+
+test "a place's signatures keep their ranks, and no rank, pin or allowed loss is printed" {
+  own = Language<Text> {}
+    .with_signature("neg", ["whole"], "whole", rank: 3)
+    .with_signature("neg", ["decimal"], "decimal", rank: 3)
+    .with_conversion("whole", "decimal", cost: 1, rank: 2)
+
+  number = leaf<Text>("qty", "whole")
+  places = own.rules().ties(call("neg", [number]), "decimal")
+  expect places.size == 1 and places[0].signatures.map(each => each.rank) == [3, 3]
+  expect "{places[0].signatures}"
+    == `[Signature { operator: "neg", parameters: ["whole"], returns: "whole" }, Signature { operator: "neg", parameters: ["decimal"], returns: "decimal" }]`
+  expect "{call("neg", [number.allowing_loss()]).pinned(["whole"], "whole")}" == "neg(qty)"
 }
 
 test "16,384 ties are listed from left to right, and one rank settles them all" {

@@ -78,3 +78,38 @@ test "a literal that could be several types takes the one that's needed" {
   expect own.answer(call("0", []), :whole) == "0(): whole costs 0"
   expect own.answer(call("0", []), :decimal) == "0(): decimal costs 0"
 }
+
+test "a language with no declarations gives a leaf its own type, and refuses all else" {
+  empty = Language<Text> {}
+  expr = leaf<Text>("qty", "whole")
+  expect empty.answer(expr, "whole") == "qty: whole costs 0"
+  expect empty.inferred(expr) == "qty: whole costs 0"
+  expect empty.rules().costs(expr) == Map.of_pairs([("whole", 0)])
+
+  expect empty.answer(expr, "text") == "can't type qty: it can be whole, but not text"
+  expect empty.rules().ties(expr, "text").is_empty()
+
+  unknown = call("f", [expr])
+  expect each(empty.answer(unknown, "whole"), empty.inferred(unknown))
+    == "can't type f(qty): its operator is unknown"
+}
+
+// A whole can become a date by way of text.
+fn years(is_parsing_lossy: Bool) -> Language<Text> {
+  Language<Text> {}.with_signature("year", ["date"], "whole")
+    .with_conversion("whole", "text", cost: 2)
+    .with_conversion("text", "date", cost: 4, is_lossy: is_parsing_lossy)
+}
+
+test "marking a conversion lossy keeps it out of a chain, unless a loss is allowed" {
+  number = leaf<Text>("qty", "whole")
+  expect years(is_parsing_lossy: false).inferred(call("year", [number]))
+    == "year(qty: whole -> text -> date): whole costs 6"
+
+  strict = years(is_parsing_lossy: true)
+  expect strict.inferred(call("year", [number]))
+    == "can't type year(qty): no signature takes (whole or text)"
+  expect strict.inferred(call("year", [number.allowing_loss()]))
+    == "year(qty: whole -> text ~> date): whole costs 6"
+  expect strict.inferred(call("year", [])) == "can't type year(): no signature takes 0 arguments"
+}

@@ -1,4 +1,4 @@
-import coerce { call }
+import coerce { call, leaf }
 import ./language { Kind, Language, abs, due, language, note, plus, price, qty, tax }
 
 test "converting before or after a call at the same cost is ambiguous, and both are shown" {
@@ -70,4 +70,34 @@ test "a rule that's declared twice doesn't tie with itself" {
     .with_conversion(:whole, :decimal, cost: 1)
 
   expect own.rules().resolve(call("show", [qty()]), :text) is :typed(_)
+}
+
+test "of three signatures that tie, the last and the first that were declared are shown" {
+  (first, last) = each(("a", "c"), ("c", "a"))
+  own = Language<Text> {}
+    .with_signature("show", [first], "text")
+    .with_signature("show", ["b"], "text")
+    .with_signature("show", [last], "text")
+    .with_conversion("whole", "a", cost: 1)
+    .with_conversion("whole", "b", cost: 1)
+    .with_conversion("whole", "c", cost: 1)
+
+  expr = call("show", [leaf<Text>("qty", "whole")])
+  found = own.ambiguity(expr, "text")
+  expect found.path == []
+  expect "{found.first}" == "show(qty: whole -> {last}): text"
+  expect "{found.second}" == "show(qty: whole -> {first}): text"
+  expect own.rules().ties(expr, "text").map(place => place.signatures) == [own.signatures]
+}
+
+test "of three types that tie, the first two that were declared are shown" {
+  own = Language<Text> {}
+    .with_signature("null", [], "a")
+    .with_signature("null", [], "b")
+    .with_signature("null", [], "c")
+
+  expect own.rules().infer(call("null", [])) is :ambiguous(tie)
+    and tie.path == []
+    and "{tie.first}" == "null(): a"
+    and "{tie.second}" == "null(): b"
 }
