@@ -1,14 +1,12 @@
 // Runs large and deep inputs through a built program. Each takes about a second at most, and would
 // take minutes if some pass were quadratic, so one that takes longer than `time_limit` is stopped.
 
-import coerce { Conversion, Expr, Outcome, Place, Rules, Signature, call, leaf }
+import coerce { Conversion, Expr, Rules, Signature, call, leaf }
 import tasks
+import ./helpers { buried, check_answer, native_limit, summary, tally }
 
 // This is CPU time, so a busy machine doesn't use it up.
 const time_limit = 20s
-
-// README.md says that a native program and its tasks can pass this.
-const level_limit = 4096
 
 // The types are 0, 1, 2 and so on. Each converts to the next, and lossily to the one before. The
 // rank of abs goes up by `rank_step` with each type.
@@ -91,77 +89,61 @@ fn balanced(height: Int, take term: Expr<Int> = leaf("x", 0)) -> Expr<Int> {
   sum
 }
 
-// Puts the expression at the bottom left of this many additions.
-fn buried(take expr: Expr<Int>, levels: Int, own_type: Int) -> Expr<Int> {
-  var sum = expr
-  for _ in 0..levels { sum = call("+", [sum, leaf("y", own_type)]) }
-  sum
-}
-
-fn summary(outcome: Outcome<Int>) -> Text {
-  match outcome {
-    :typed(tree) => "cost {tree.cost()}, in {"{tree}".size} bytes"
-    :ambiguous(found) => "tie at depth {found.path.size}, in {"{found}".size} bytes"
-    :untypable(found) => "untypable at depth {found.path.size}, in {"{found}".size} bytes"
-  }
-}
-
-fn tally(places: [Place<Int>]) -> Text {
-  "{places.size} listed, with {places.sum(place => place.signatures.size)} signatures"
-}
-
-data WrongAnswer { name: Text, answer: Text }
-
 fn check(name: Str, rules: Rules<Int>, expr: Expr<Int>, wanted: Int, expected: Str) {
-  check_answer(name, expected, () => summary(rules.resolve(expr, wanted, level_limit)))
+  check_in_time(name, expected, () => summary(rules.resolve(expr, wanted, native_limit)))
 }
 
 fn check_ties(name: Str, rules: Rules<Int>, expr: Expr<Int>, wanted: Int, expected: Str) {
-  check_answer(name, expected, () => tally(rules.ties(expr, wanted, level_limit)))
+  check_in_time(name, expected, () => tally(rules.ties(expr, wanted, native_limit)))
 }
 
 fn check_inferred(name: Str, rules: Rules<Int>, expr: Expr<Int>, outcome: Str, ties: Str) {
-  check_answer("{name}, inferred", outcome, () => summary(rules.infer(expr, level_limit)))
-  check_answer("{name}, inferred ties", ties, () => tally(rules.infer_ties(expr, level_limit)))
+  check_in_time("{name}, inferred", outcome, () => summary(rules.infer(expr, native_limit)))
+  check_in_time("{name}, inferred ties", ties, () => tally(rules.infer_ties(expr, native_limit)))
 }
 
-fn check_answer(name: Str, expected: Str, ask: fn() -> Text fails TooDeep) {
+// The check ran out of time, or panicked at a wrong answer.
+data Stopped { name: Text, report: Text }
+
+fn check_in_time(name: Str, expected: Str, ask: fn() -> Text fails TooDeep) {
   start = Clock.monotonic()
-  answer = tasks.isolated(limits: tasks.Limits { cpu: :total(time_limit) }, () => {
-    ask() catch _ { "too deep" }
-  }) catch tasks.StopReport(report) {
-    "{report}"
+  limits = tasks.Limits { cpu: :total(time_limit) }
+  tasks.isolated(limits, () => check_answer(name, expected, ask)) catch tasks.StopReport(report) {
+    fail Stopped { name, report: "{report}" }
   }
 
-  Console.print("{name}: {answer} ({Clock.monotonic() - start})")
-  if not answer.starts_with(expected) { fail WrongAnswer { name, answer } }
+  Console.print("{name}: {expected} ({Clock.monotonic() - start})")
 }
 
 fn main() {
   rules = ladder(4)
-  check("a million nodes", rules, balanced(19), 3, "cost 3,")
-  check("4,000 types", ladder(4000), balanced(7), 3999, "cost 3999,")
-  check("a billion routes", detours(30), balanced(10), 60, "cost 60,")
-  check("a shortcut between any two types", leaps(500, 2), balanced(3), 499, "cost 499,")
-  check("every route tied", leaps(500, 1), balanced(3), 499, "tie at depth 0,")
-  check("the deepest tree", rules, buried(leaf("x", 0), level_limit - 1, 0), 0, "cost 0,")
-  check("one level more", rules, buried(leaf("x", 0), level_limit, 0), 0, "too deep")
+  check("a million nodes", rules, balanced(19), 3, "cost 3")
+  check("4,000 types", ladder(4000), balanced(7), 3999, "cost 3999")
+  check("a billion routes", detours(30), balanced(10), 60, "cost 60")
+  check("a shortcut between any two types", leaps(500, 2), balanced(3), 499, "cost 499")
+  check("every route tied", leaps(500, 1), balanced(3), 499, "tie at the root, cost 499 or 499")
+  check(
+    "the deepest tree",
+    rules,
+    buried(leaf("x", 0), leaf("y", 0), native_limit - 1),
+    0,
+    "cost 0",
+  )
+  check("one level more", rules, buried(leaf("x", 0), leaf("y", 0), native_limit), 0, "too deep")
 
-  abyss = buried(leaf("x", 0), 1_000_000, 0)
+  abyss = buried(leaf("x", 0), leaf("y", 0), 1_000_000)
   check("a million levels", rules, abyss, 0, "too deep")
-  if "{abyss}".size != 6_000_001 {
-    fail WrongAnswer { name: "printing them", answer: "cut short" }
-  }
+  check_in_time("printing them", "6000001 bytes", () => "{"{abyss}".size} bytes")
 
-  check("too long a chain", ladder(level_limit + 1), leaf("x", 0), level_limit, "too deep")
+  check("too long a chain", ladder(native_limit + 1), leaf("x", 0), native_limit, "too deep")
 
   tied = call("abs", [balanced(17)])
-  check("a deep tie", rules, buried(tied, 4000, 1), 1, "tie at depth 4000,")
+  check("a deep tie", rules, buried(tied, leaf("y", 1), 4000), 1, "tie at 4000 zeros, cost 1 or 1")
 
   unknown = call("sqrt", [balanced(17)])
-  check("a deep mistake", rules, buried(unknown, 4000, 1), 1, "untypable at depth 4000,")
+  check("a deep mistake", rules, buried(unknown, leaf("y", 1), 4000), 1, "refused at 4000 zeros")
 
-  check("a billion routes by rank", ranked_detours(30), balanced(10), 60, "cost 0,")
+  check("a billion routes by rank", ranked_detours(30), balanced(10), 60, "cost 0")
   check_many_ties()
   check_no_wanted_type()
 }
@@ -171,49 +153,61 @@ fn check_many_ties() {
   absolute = call("abs", [leaf("x", 0)])
   term = call("+", [absolute, leaf("y", 1)])
   many = balanced(17, term)
-  check_ties("131,072 ties", rules, many, 1, "131072 listed, with 262144 signatures")
-  check("settled by a rank", ladder(4, rank_step: 1_000_000_000), many, 1, "cost 131072,")
+  check_ties("131,072 ties", rules, many, 1, "131072 from 18 zeros, 262144 signatures")
+  check("settled by a rank", ladder(4, rank_step: 1_000_000_000), many, 1, "cost 131072")
 
   pinned = call("+", [absolute.pinned([1], 1), leaf("y", 1)])
-  check("settled by pins", rules, balanced(17, pinned), 1, "cost 131072,")
+  check("settled by pins", rules, balanced(17, pinned), 1, "cost 131072")
 
-  deep = buried(balanced(12, term), 4000, 1)
-  check_ties("4,096 deep ties", rules, deep, 1, "4096 listed, with 8192 signatures")
-  check_ties("no tie in a million nodes", rules, balanced(19), 3, "0 listed,")
-  check_ties("ties of every route", leaps(500, 1), balanced(3), 499, "1 listed, with 1 signatures")
+  deep = buried(balanced(12, term), leaf("y", 1), 4000)
+  check_ties("4,096 deep ties", rules, deep, 1, "4096 from 4013 zeros, 8192 signatures")
+  check_ties("no tie in a million nodes", rules, balanced(19), 3, "no ties")
+  check_ties(
+    "ties of every route",
+    leaps(500, 1),
+    balanced(3),
+    499,
+    "1 from the root, 1 signatures",
+  )
   check_ties(
     "4,000 tied signatures",
     ladder(4000),
     absolute,
     3999,
-    "1 listed, with 4000 signatures",
+    "1 from the root, 4000 signatures",
   )
 }
 
 fn check_no_wanted_type() {
   rules = ladder(4)
-  check_inferred("a million nodes", rules, balanced(19), "cost 0,", "0 listed,")
+  check_inferred("a million nodes", rules, balanced(19), "cost 0", "no ties")
 
   term = call("+", [call("abs", [leaf("x", 0)]), leaf("y", 1)])
-  check_inferred("131,072 ties", rules, balanced(17, term), "tie at depth 18,", "131072 listed,")
+  check_inferred(
+    "131,072 ties",
+    rules,
+    balanced(17, term),
+    "tie at 18 zeros, cost 131072 or 131072",
+    "131072 from 18 zeros, 262144 signatures",
+  )
 
-  unknown = buried(call("sqrt", [balanced(17)]), 4000, 1)
-  check_inferred("a deep mistake", rules, unknown, "untypable at depth 4000,", "0 listed,")
+  unknown = buried(call("sqrt", [balanced(17)]), leaf("y", 1), 4000)
+  check_inferred("a deep mistake", rules, unknown, "refused at 4000 zeros", "no ties")
 
   zero: Expr<Int> = call("zero", [])
   check_inferred(
     "a million nodes of four tied types",
     zeros(4),
     balanced(19, zero),
-    "tie at depth 0,",
-    "1 listed, with 4 signatures",
+    "tie at the root, cost 0 or 0",
+    "1 from the root, 4 signatures",
   )
 
   check_inferred(
     "300,000 tied types",
     zeros(300_000),
     balanced(1, zero),
-    "tie at depth 0,",
-    "1 listed, with 300000 signatures",
+    "tie at the root, cost 0 or 0",
+    "1 from the root, 300000 signatures",
   )
 }

@@ -2,16 +2,10 @@
 
 import coerce { Conversion, Expr, Rules, Signature, call, leaf, max_levels }
 import tasks
+import /test/helpers { buried, native_limit }
 import ./language { Kind, abs, language, price, qty, shown }
 
-// Puts the expression under this many additions.
-fn buried(take expr: Expr<Kind>, additions: Int, addend: Expr<Kind>) -> Expr<Kind> {
-  var sum = expr
-  for _ in 0..additions { sum = call("+", [sum, addend]) }
-  sum
-}
-
-fn nested(levels: Int) -> Expr<Kind> { buried(qty(), levels - 1, qty()) }
+fn nested(levels: Int) -> Expr<Kind> { buried(qty(), qty(), levels - 1) }
 
 // The claims and the tests below follow the constant, so they wouldn't notice if it were lowered.
 test "the limit is the one that README.md promises" { expect max_levels == 512 }
@@ -31,7 +25,7 @@ test "costs takes max_levels levels, and doesn't count the conversions that it o
 }
 
 // The unknown operator is on the last level.
-fn deep_mistake(levels: Int) -> Expr<Kind> { buried(call("pi", []), levels - 1, qty()) }
+fn deep_mistake(levels: Int) -> Expr<Kind> { buried(call("pi", []), qty(), levels - 1) }
 
 test "a refusal can point to the last level, and one level more is too deep" {
   expect language().rules().resolve(deep_mistake(max_levels), :whole) is :untypable(found)
@@ -48,7 +42,7 @@ test "the deepest expression can be blamed as a whole" {
 
 // Both typings have this many levels, of which the last three are abs, its argument and a
 // conversion.
-fn deep_tie(levels: Int) -> Expr<Kind> { buried(abs(qty()), levels - 3, price()) }
+fn deep_tie(levels: Int) -> Expr<Kind> { buried(abs(qty()), price(), levels - 3) }
 
 test "a tie's typings can have max_levels levels, counting their conversions" {
   expect language().rules().resolve(deep_tie(max_levels), :decimal) is :ambiguous(tie)
@@ -95,15 +89,12 @@ test "infer and infer_ties take max_levels levels, counted as with a wanted type
   expect rules.infer_ties(deep_tie(max_levels + 2)) fails TooDeep {}
 }
 
-// README.md says that a native program and its tasks can pass this.
-const native_limit = 4096
-
 test "with a limit of 4,096, a sum of 4,096 terms is typed, and one more is too deep" {
   x = price()
-  expect language().rules().resolve(buried(copy x, 4095, x), :decimal, native_limit) is :typed(_)
+  expect language().rules().resolve(buried(copy x, x, 4095), :decimal, native_limit) is :typed(_)
   expect language()
     .rules()
-    .resolve(buried(copy x, 4096, x), :decimal, native_limit) fails TooDeep {}
+    .resolve(buried(copy x, x, 4096), :decimal, native_limit) fails TooDeep {}
 }
 
 test "tasks can share one set of rules, and the deepest of each outcome fits on a task's stack" {

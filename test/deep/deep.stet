@@ -1,39 +1,13 @@
 // Asks all five questions about deep expressions, with no limit passed, and prints each answer.
 // test/small_stack.sh runs this on a host's thread with 2 MiB of stack, as JavaScript and as Wasm.
 
-import coerce { Conversion, Expr, Outcome, Place, Rules, Signature, call, leaf, max_levels }
+import coerce { Conversion, Expr, Rules, Signature, call, leaf, max_levels }
+import /test/helpers { brief_path, buried, check_answer, summary, tally }
 
 // Summaries of what resolve and infer, the two lists of ties, and costs give.
 data Answers { outcome: Text, places: Text, costs: Text }
 
 const too_deep = Answers { outcome: "too deep", places: "too deep", costs: "too deep" }
-
-fn summary<T: Key + Copy + Owned + Shown>(outcome: Outcome<T>) -> Text {
-  match outcome {
-    :typed(tree) => printed("{tree}", "cost {tree.cost()}")
-    :ambiguous(tie) =>
-      printed("{tie}", "tie at {shown(tie.path)}, cost {tie.first.cost()} or {tie.second.cost()}")
-    :untypable(problem) => printed("{problem}", "refused at {shown(problem.path)}")
-  }
-}
-
-fn tally<T: Key + Copy + Owned + Shown>(places: List<Place<T>>) -> Text {
-  printed("{places}", "{places.map(place => shown(place.path)).join(", ")}")
-}
-
-// Other tests check the printed text. Here it's only used so that a build can't leave it out.
-fn printed(text: Str, brief: Str) -> Text {
-  if text.is_empty() { "nothing was printed" } else { brief }
-}
-
-fn shown(path: [Size]) -> Text {
-  if path.all(at => at == 0) { "{path.size} zeros" } else { "{path}" }
-}
-
-fn check_answer(question: Str, expected: Str, ask: fn() -> Text fails TooDeep) {
-  answer = ask() catch _ { "too deep" }
-  if answer != expected { panic("{question} gave `{answer}`, and not `{expected}`") }
-}
 
 fn check<T: Key + Copy + Owned + Shown>(
   name: Str,
@@ -66,11 +40,16 @@ fn check_sums<T: Key + Copy + Owned + Shown>(named: fn(Str) -> T) {
   x = leaf("x", decimal)
   for terms in [512, max_levels, max_levels + 1, 2000, 4000, 5000, 100_000] {
     expected = if terms <= max_levels { cheapest(0) } else { too_deep }
-    check("a sum of {terms}", rules, added(copy x, x, terms - 1), decimal, expected)
+    check("a sum of {terms}", rules, buried(copy x, x, terms - 1), decimal, expected)
   }
 
-  tied = added(call("neg", [leaf("qty", whole)]), x, 509)
-  tie = Answers { outcome: "tie at 509 zeros, cost 1 or 1", places: "509 zeros", costs: "[1]" }
+  tied = buried(call("neg", [leaf("qty", whole)]), x, 509)
+  tie = Answers {
+    outcome: "tie at 509 zeros, cost 1 or 1",
+    places: "1 from 509 zeros, 2 signatures",
+    costs: "[1]",
+  }
+
   check("a tie under 509 additions", rules, tied, decimal, tie)
 }
 
@@ -104,17 +83,22 @@ fn check_calls<T: Key + Copy + Owned + Shown>(named: fn(Str) -> T, levels: Size,
   check("{name}, typed", rules, typed, a, if fits { cheapest(0) } else { too_deep })
   check_answer(
     "{name}, not the wanted type",
-    if fits { "refused at 0 zeros" } else { "too deep" },
+    if fits { "refused at the root" } else { "too deep" },
     () => summary(rules.resolve(typed, b)),
   )
 
-  inside = shown(List.filled(levels - 2, position))
-  tie = Answers { outcome: "tie at {inside}, cost 0 or 0", places: inside, costs: "[0]" }
+  inside = brief_path(List.filled(levels - 2, position))
+  tie = Answers {
+    outcome: "tie at {inside}, cost 0 or 0",
+    places: "1 from {inside}, 2 signatures",
+    costs: "[0]",
+  }
+
   tied_inside = nested(call("g", [copy tied]), x, levels - 2, position)
   check("{name}, tied inside", rules, tied_inside, a, if fits { tie } else { too_deep })
 
-  bottom = shown(List.filled(levels - 1, position))
-  refusal = Answers { outcome: "refused at {bottom}", places: "", costs: "[]" }
+  bottom = brief_path(List.filled(levels - 1, position))
+  refusal = Answers { outcome: "refused at {bottom}", places: "no ties", costs: "[]" }
   mistaken = nested(call<T>("unknown", []), x, levels - 1, position)
   check("{name}, refused", rules, mistaken, a, if fits { refusal } else { too_deep })
 
@@ -124,12 +108,12 @@ fn check_calls<T: Key + Copy + Owned + Shown>(named: fn(Str) -> T, levels: Size,
   all_tied = nested(copy tied, tied, levels - 1, position)
   check_answer(
     "infer of {name}, tied at the root",
-    if fits { "tie at 0 zeros, cost 0 or 0" } else { "too deep" },
+    if fits { "tie at the root, cost 0 or 0" } else { "too deep" },
     () => summary(both.infer(all_tied)),
   )
   check_answer(
     "infer_ties of {name}, tied at the root",
-    if fits { "0 zeros" } else { "too deep" },
+    if fits { "1 from the root, 2 signatures" } else { "too deep" },
     () => tally(both.infer_ties(all_tied)),
   )
 }
@@ -152,14 +136,14 @@ fn check_conversions<T: Key + Copy + Owned + Shown>(named: fn(Str) -> T, levels:
   lossy = Conversion { ..chain[0], is_lossy: true }
   forked = Rules<T>.new([last], chain + [lossy]) catch e { panic("{e}") }
   outcome = if fits { "tie at 1 zeros, cost {steps} or {steps}" } else { "too deep" }
-  tie = Answers { ..cheapest(steps), outcome, places: "1 zeros" }
+  tie = Answers { ..cheapest(steps), outcome, places: "1 from 1 zeros, 0 signatures" }
   loose = call("last", [leaf("x", types[0]).allowing_loss()])
   check("{steps} conversions, tied", forked, loose, types[steps], tie)
 }
 
 // The answers for an expression that has one type and no tie.
 fn cheapest(cost: Int) -> Answers {
-  Answers { outcome: "cost {cost}", places: "", costs: "[{cost}]" }
+  Answers { outcome: "cost {cost}", places: "no ties", costs: "[{cost}]" }
 }
 
 fn nested<T: Key + Copy + Owned>(
@@ -176,12 +160,6 @@ fn nested<T: Key + Copy + Owned>(
   }
 
   expr
-}
-
-fn added<T: Key + Copy + Owned>(take first: Expr<T>, term: Expr<T>, times: Int) -> Expr<T> {
-  var sum = first
-  for _ in 0..times { sum = call("+", [sum, term]) }
-  sum
 }
 
 fn as_text(name: Str) -> Text { name }
