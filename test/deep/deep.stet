@@ -56,65 +56,100 @@ fn check_sums<T: Key + Copy + Owned + Shown>(named: fn(Str) -> T) {
 // Each way for a tree to get deep, with each outcome, at the default limit and beyond it.
 fn check_shapes<T: Key + Copy + Owned + Shown>(named: fn(Str) -> T) {
   for levels in [4, max_levels - 1, max_levels, max_levels + 1, 4 * max_levels, 20_000] {
-    for position in 0..3 { check_calls(named, levels, position) }
+    for position in 0..3 {
+      tower = Tower { a: named("a"), b: named("b"), levels, position }
+      tower.check_typed()
+      tower.check_not_wanted_type()
+      tower.check_tied_inside()
+      tower.check_refused()
+      tower.check_tied_at_root()
+    }
+
     check_conversions(named, levels)
   }
 }
 
-// `f` takes three of type a, and is nested at one position. There's something else at the bottom
-// for each outcome.
-fn check_calls<T: Key + Copy + Owned + Shown>(named: fn(Str) -> T, levels: Size, position: Size) {
-  (a, b) = (named("a"), named("b"))
+// Calls of `f`, which takes three of type a, nested at one position to this many levels. There's
+// something else at the bottom for each outcome.
+type Tower<T: Key + Copy + Owned + Shown> { a: T, b: T, levels: Size, position: Size }
+
+fn Tower.name(self) -> Text { "{@levels} levels at position {@position}" }
+fn Tower.fits(self) -> Bool { @levels <= max_levels }
+fn Tower.x(self) -> Expr<T> { leaf("x", @a) }
+
+fn Tower.rules(self, extra: [Signature<T>] = []) -> Rules<T> {
   signatures: List<Signature<T>> = [
-    Signature { operator: "f", parameters: [a, a, a], returns: a },
-    Signature { operator: "tied", parameters: [], returns: a },
-    Signature { operator: "g", parameters: [a], returns: a },
-    Signature { operator: "g", parameters: [b], returns: a },
-    Signature { operator: "tied", parameters: [], returns: b },
+    Signature { operator: "f", parameters: [@a, @a, @a], returns: @a },
+    Signature { operator: "tied", parameters: [], returns: @a },
+    Signature { operator: "g", parameters: [@a], returns: @a },
+    Signature { operator: "g", parameters: [@b], returns: @a },
+    Signature { operator: "tied", parameters: [], returns: @b },
   ]
 
-  rules = Rules<T>.new(signatures, []) catch e { panic("{e}") }
-  x = leaf("x", a)
-  tied = call<T>("tied", [])
-  fits = levels <= max_levels
-  name = "{levels} levels at position {position}"
+  Rules.new(signatures + extra, []) catch e { panic("{e}") }
+}
 
-  typed = nested(copy x, x, levels - 1, position)
-  check("{name}, typed", rules, typed, a, if fits { cheapest(0) } else { too_deep })
+// Puts the expression under this many calls, whose other arguments are all `other`.
+fn Tower.over(self, take bottom: Expr<T>, other: Expr<T>, calls: Int) -> Expr<T> {
+  var expr = bottom
+  for _ in 0..calls {
+    var arguments = List.filled(2, other)
+    arguments.insert(@position, expr)
+    expr = call("f", arguments)
+  }
+
+  expr
+}
+
+fn Tower.check_typed(self) {
+  expr = @over(@x(), @x(), @levels - 1)
+  check("{@name()}, typed", @rules(), expr, @a, if @fits() { cheapest(0) } else { too_deep })
+}
+
+fn Tower.check_not_wanted_type(self) {
+  expr = @over(@x(), @x(), @levels - 1)
+  expected = if @fits() { "refused at the root" } else { "too deep" }
   check_answer(
-    "{name}, not the wanted type",
-    if fits { "refused at the root" } else { "too deep" },
-    () => summary(rules.resolve(typed, b)),
+    "{@name()}, not the wanted type",
+    expected,
+    () => summary(@rules().resolve(expr, @b)),
   )
+}
 
-  inside = brief_path(List.filled(levels - 2, position))
+fn Tower.check_tied_inside(self) {
+  expr = @over(call("g", [call<T>("tied", [])]), @x(), @levels - 2)
+  path = brief_path(List.filled(@levels - 2, @position))
   tie = Answers {
-    outcome: "tie at {inside}, cost 0 or 0",
-    places: "1 from {inside}, 2 signatures",
+    outcome: "tie at {path}, cost 0 or 0",
+    places: "1 from {path}, 2 signatures",
     costs: "[0]",
   }
 
-  tied_inside = nested(call("g", [copy tied]), x, levels - 2, position)
-  check("{name}, tied inside", rules, tied_inside, a, if fits { tie } else { too_deep })
+  check("{@name()}, tied inside", @rules(), expr, @a, if @fits() { tie } else { too_deep })
+}
 
-  bottom = brief_path(List.filled(levels - 1, position))
-  refusal = Answers { outcome: "refused at {bottom}", places: "no ties", costs: "[]" }
-  mistaken = nested(call<T>("unknown", []), x, levels - 1, position)
-  check("{name}, refused", rules, mistaken, a, if fits { refusal } else { too_deep })
+fn Tower.check_refused(self) {
+  expr = @over(call<T>("unknown", []), @x(), @levels - 1)
+  path = brief_path(List.filled(@levels - 1, @position))
+  refusal = Answers { outcome: "refused at {path}", places: "no ties", costs: "[]" }
+  check("{@name()}, refused", @rules(), expr, @a, if @fits() { refusal } else { too_deep })
+}
 
-  // With this signature the whole tree can have either type, so it's shown twice and copied whole.
-  either = Signature<T> { operator: "f", parameters: [b, b, b], returns: b }
-  both = Rules<T>.new(signatures + [either], []) catch e { panic("{e}") }
-  all_tied = nested(copy tied, tied, levels - 1, position)
+// With one more signature the whole tree can have either type, so it's shown twice and copied
+// whole.
+fn Tower.check_tied_at_root(self) {
+  rules = @rules(extra: [Signature { operator: "f", parameters: [@b, @b, @b], returns: @b }])
+  tied = call<T>("tied", [])
+  expr = @over(copy tied, tied, @levels - 1)
   check_answer(
-    "infer of {name}, tied at the root",
-    if fits { "tie at the root, cost 0 or 0" } else { "too deep" },
-    () => summary(both.infer(all_tied)),
+    "infer of {@name()}, tied at the root",
+    if @fits() { "tie at the root, cost 0 or 0" } else { "too deep" },
+    () => summary(rules.infer(expr)),
   )
   check_answer(
-    "infer_ties of {name}, tied at the root",
-    if fits { "1 from the root, 2 signatures" } else { "too deep" },
-    () => tally(both.infer_ties(all_tied)),
+    "infer_ties of {@name()}, tied at the root",
+    if @fits() { "1 from the root, 2 signatures" } else { "too deep" },
+    () => tally(rules.infer_ties(expr)),
   )
 }
 
@@ -144,22 +179,6 @@ fn check_conversions<T: Key + Copy + Owned + Shown>(named: fn(Str) -> T, levels:
 // The answers for an expression that has one type and no tie.
 fn cheapest(cost: Int) -> Answers {
   Answers { outcome: "cost {cost}", places: "no ties", costs: "[{cost}]" }
-}
-
-fn nested<T: Key + Copy + Owned>(
-  take bottom: Expr<T>,
-  other: Expr<T>,
-  times: Int,
-  position: Size,
-) -> Expr<T> {
-  var expr = bottom
-  for _ in 0..times {
-    var arguments = List.filled(2, other)
-    arguments.insert(position, expr)
-    expr = call("f", arguments)
-  }
-
-  expr
 }
 
 fn as_text(name: Str) -> Text { name }
