@@ -12,10 +12,12 @@ pub fn buried<T: Key + Copy + Owned>(take bottom: Expr<T>, term: Expr<T>, times:
   sum
 }
 
-// Panics unless the answer is the expected one, which may be "too deep".
+pub data WrongAnswer { question: Text, answer: Text, expected: Text }
+
+// The expected answer may be "too deep".
 pub fn check_answer(question: Str, expected: Str, ask: fn() -> Text fails TooDeep) {
   answer = ask() catch _ { "too deep" }
-  if answer != expected { panic("{question} gave `{answer}`, and not `{expected}`") }
+  if answer != expected { fail WrongAnswer { question, answer, expected } }
 }
 
 pub fn summary<T: Key + Copy + Owned + Shown>(outcome: Outcome<T>) -> Text {

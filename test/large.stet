@@ -102,7 +102,7 @@ fn check_inferred(name: Str, rules: Rules<Int>, expr: Expr<Int>, outcome: Str, t
   check_in_time("{name}, inferred ties", ties, () => tally(rules.infer_ties(expr, native_limit)))
 }
 
-// The check ran out of time, or panicked at a wrong answer.
+// The check ran out of time, or panicked.
 data Stopped { name: Text, report: Text }
 
 fn check_in_time(name: Str, expected: Str, ask: fn() -> Text fails TooDeep) {

@@ -184,12 +184,16 @@ fn cheapest(cost: Int) -> Answers {
 fn as_text(name: Str) -> Text { name }
 fn as_pair(name: Str) -> (Text, Text) { (name, "metre") }
 
-// host.c calls this.
+// host.c calls this, and only notices a panic.
 export fn check_all() {
-  check_sums(as_text)
-  check_sums(as_pair)
-  check_shapes(as_text)
-  check_shapes(as_pair)
+  {
+    check_sums(as_text)
+    check_sums(as_pair)
+    check_shapes(as_text)
+    check_shapes(as_pair)
+  } catch wrong {
+    panic("{wrong}")
+  }
 }
 
 test "a long sum is answered or too deep, with texts as types" {
