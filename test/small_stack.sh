@@ -8,5 +8,5 @@ tmp/deep_host
 
 for target in --wasm --js; do
   stet test test/deep/deep.stet $target
-  stet test tests/depth.tests --only 'on a small stack' $target
+  stet test tests/depth.tests $target
 done
