@@ -1,6 +1,7 @@
-// Which loops of conversions get a language refused.
+// Which loops of conversions get a language refused, by example and then for every small language.
 
 import coerce { Conversion, FreeLoop, Rules }
+import ./model { Model, type_count }
 
 fn free(from: Str, to: Str) -> Conversion<Text> { Conversion { from, to, cost: 0 } }
 
@@ -49,4 +50,52 @@ test "free conversions may meet without forming a loop" {
 
 test "a free conversion from a type to itself isn't a loop" {
   _ = Rules<Text>.new([], [free("a", "a")])
+}
+
+// The language is refused just if it has a free loop, and then a real one is named.
+fn check_loops(model: Model) {
+  _ = Rules<Int>.new([], model.conversions) catch refusal {
+    expect model.is_free_loop(refusal.types)
+    return
+  }
+
+  expect not model.has_free_loop()
+}
+
+// What a conversion may be declared with. The last two are declared twice.
+const costs_and_ranks: List<List<(u32, u32)>> = [
+  [],
+  [(0, 0)],
+  [(0, 1)],
+  [(1, 0)],
+  [(0, 1), (0, 0)],
+  [(0, 1), (1, 0)],
+]
+
+test "each way to join three types is refused just if a loop has no cost and no rank" {
+  pairs = [(0, 1), (1, 0), (1, 2), (2, 1), (0, 2), (2, 0)]
+  for chosen in 0..costs_and_ranks.size.pow(pairs.size) {
+    var model = Model { signatures: [], conversions: [] }, left = chosen
+    for (from, to) in pairs {
+      for (cost, rank) in costs_and_ranks[left % costs_and_ranks.size] {
+        model.conversions.push(Conversion { from, to, cost, rank })
+      }
+
+      left /= costs_and_ranks.size
+    }
+
+    check_loops(model)
+  }
+}
+
+test "each way to join four types for free is refused just if it loops, and a real loop is named" {
+  for chosen in 0..1 << (type_count * type_count) {
+    var model = Model { signatures: [], conversions: [] }
+    for bit in 0..type_count * type_count {
+      if (chosen >> bit) % 2 == 0 { continue }
+      model.conversions.push(Conversion { from: bit / type_count, to: bit % type_count, cost: 0 })
+    }
+
+    check_loops(model)
+  }
 }
