@@ -84,6 +84,28 @@ fn conversion_replaces(lower: Conversion<Int>, higher: Conversion<Int>) -> Bool 
   lower.rank < higher.rank and Conversion { ..lower, rank: higher.rank } == higher
 }
 
+// The typings that have the lowest cost and, among those, the lowest rank.
+pub data Best { typings: List<Typing>, cheapest_count: Int }
+
+// With no wanted type, the typings of every type count.
+pub fn Model.best(self, expr: Expr<Int>, wanted: Int?) -> Best {
+  candidates = @typings(expr).filter(typing => wanted is none or typing.returns == wanted)
+  lowest_cost = candidates.map(typing => typing.cost).min()
+  cheapest = candidates.filter(typing => typing.cost == lowest_cost)
+  lowest_rank = cheapest.map(typing => typing.rank).min()
+  typings = cheapest.filter(typing => typing.rank == lowest_rank)
+  Best { typings, cheapest_count: cheapest.size }
+}
+
+pub fn Best.trees(self) -> List<Typed<Int>> { @typings.map(typing => typing.tree) }
+
+pub fn Best.types(self) -> List<Int> { Set.of(@typings.map(typing => typing.returns)).keys() }
+
+// The paths at which the others first differ from one of them.
+pub fn Best.first_differences(self) -> List<List<Size>> {
+  Set.of(@typings.filter_map(other => first_difference(@typings[0].tree, other.tree))).keys()
+}
+
 // The lowest cost of each type that the expression can be given.
 pub fn Model.lowest_costs(self, expr: Expr<Int>) -> Map<Int, Int> {
   var lowest = Map<Int, Int>()
@@ -152,7 +174,7 @@ pub fn differ_at(a: Typed<Int>, b: Typed<Int>, path: [Size]) -> Bool {
 }
 
 // The first node in reading order at which the typings have different signatures or conversions.
-pub fn first_difference(a: Typed<Int>, b: Typed<Int>) -> List<Size>? {
+fn first_difference(a: Typed<Int>, b: Typed<Int>) -> List<Size>? {
   if a == b { return none }
 
   match (a, b) {
@@ -187,8 +209,8 @@ fn choices(tree: Typed<Int>) -> List<Choice> {
 }
 
 // The nodes where the best typings disagree, apart from those inside another.
-pub fn Model.places(self, expr: Expr<Int>, best: [Typed<Int>]) -> List<Place<Int>> {
-  rows = best.map(tree => choices(tree))
+pub fn Model.places(self, expr: Expr<Int>, best: Best) -> List<Place<Int>> {
+  rows = best.typings.map(typing => choices(typing.tree))
   var places = List<Place<Int>>()
   for at, node in subtrees(expr) {
     if rows.all(row => row[at] == rows[0][at]) { continue }
