@@ -7,7 +7,13 @@ pub module
 
 import graph { Graph }
 
-part parts/trees, parts/rules, parts/costs, parts/choices, parts/ties, parts/places, parts/untypable
+part parts/trees
+part parts/rules
+part parts/costs
+part parts/choices
+part parts/ambiguity
+part parts/places
+part parts/untypable
 part parts/meaning
 part lemmas/rules, lemmas/pricing, lemmas/best_steps, lemmas/pins, lemmas/depth, lemmas/ambiguity
 part lemmas/blame, lemmas/places, lemmas/place_signatures, lemmas/infer

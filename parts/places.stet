@@ -1,4 +1,4 @@
-// Lists every place where the best typings disagree.
+// Lists every place where the best typings disagree, for `ties` and `infer_ties`.
 //
 // Above those places the best typings all take the same steps, so each node has just one type to be
 // given. This follows those steps without building a tree, and so without counting conversions as

@@ -1,3 +1,5 @@
+// The one ambiguity that `resolve` or `infer` shows. Lists of ties are in tests/places.tests.
+
 import coerce { call, leaf }
 import ./language { Kind, Language, abs, due, language, note, plus, price, qty, tax }
 

@@ -1,4 +1,5 @@
-// Looks for a second typing that's as good as the one that was built.
+// Finds the one ambiguity that `resolve` and `infer` show, by looking for a second typing that's as
+// good as the one that was built. Listing every tie is the job of places.stet.
 //
 // Two best typings agree from the root down to some node, where they take different steps. So
 // it's enough to look for a second step at each node of the first, and a tie in a type that the
