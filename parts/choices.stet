@@ -13,14 +13,17 @@ fn Typed.top(self) -> Step<T> {
   }
 }
 
-// Every step that can be at the top of a best way to give a node the target type.
+// Every step that can be at the top of a best way to give a node a type that it can have. The leaf
+// or the calls come first, and then the conversions, in the order declared.
 fn Rules.best_steps(self, expr: Expr<T>, priced: Priced<T>, target: T) -> List<Step<T>> {
+  proved require @is_priced(priced, expr), priced.scores.has(target)
+  claim not result.is_empty()
   claim every step: Step<T> {
     result.has(step) == @is_best_step(step, expr, priced, target)
   }
 
   var steps = List<Step<T>>()
-  lowest = priced.scores.get(target) else return steps
+  lowest = priced.scores[target]
 
   match expr.node {
     :leaf(label, own_type) => if own_type == target and lowest == (0, 0) {
@@ -57,18 +60,17 @@ fn Rules.best_steps(self, expr: Expr<T>, priced: Priced<T>, target: T) -> List<S
     }
   }
 
+  proof some_step_is_best(self, priced, expr, target)
   steps
 }
 
+// Any best step would do. Taking the last one decides which typings of a tie are shown.
 fn Rules.best_step(self, expr: Expr<T>, priced: Priced<T>, target: T) -> Step<T> {
   proved require @is_priced(priced, expr), priced.scores.has(target)
   claim @is_best_step(result, expr, priced, target)
 
   var steps = @best_steps(expr, priced, target)
-
-  // No claim needs this step, but it shows that the panic below can't happen.
-  prove not steps.is_empty() by { some_step_is_best(self, priced, expr, target) }
-  steps.pop() else panic("a type that has a score was reached by some step")
+  steps.remove(steps.size - 1)
 }
 
 // Builds a best typed tree that has the step at its top. It may be for a place inside a larger

@@ -83,10 +83,7 @@ fn Rules.agreed_step(self, expr: Expr<T>, priced: Priced<T>, target: T) -> Step<
     invariant @have_same_uses(expr, target, current)
 
     var steps = @best_steps(expr, priced, current)
-
-    // No claim needs this step, but it shows that the panic below can't happen.
-    prove not steps.is_empty() by { some_step_is_best(self, priced, expr, current) }
-    step = steps.pop() else panic("a type that has a score was reached by some step")
+    step = steps.remove(steps.size - 1)
     if steps.first_where(each => each != step) is some(other) {
       proof two_steps_tie(self, priced, expr, current, step, other)
       return none
