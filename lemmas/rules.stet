@@ -3,7 +3,10 @@
 part of coerce
 
 // Whether the positions lead to different signatures, and to each one's lowest rank.
-spec fn are_counted<T: Key + Copy + Owned>(positions: [Size], group: [Signature<T>]) -> Bool {
+spec fn are_without_repeats<T: Key + Copy + Owned>(
+  positions: [Size],
+  group: [Signature<T>],
+) -> Bool {
   opaque
   (every position in positions { position < group.size })
     and (every later in 0..positions.size {

@@ -3,7 +3,7 @@
 part of coerce
 
 pub spec fn Rules.has_signature(self, signature: Signature<T>) -> Bool {
-  @by_operator.get(signature.operator) is some(group) and group.has(signature)
+  @by_operator.get(signature.operator) is some(overloads) and overloads.declared.has(signature)
 }
 
 pub spec fn Rules.has_conversion(self, conversion: Conversion<T>) -> Bool {

@@ -126,22 +126,21 @@ fn Rules.signatures_returning(
     result.has(each) == @is_best_call(each, expr, priced, sources)
   }
 
+  // A leaf has no signatures, and nor has an unknown operator.
   :call(operator, _) = expr.node else return []
-  declarations = @signatures_of(operator)
-  if declarations.is_empty() { return [] }
-  positions = @counted[operator]
+  Overloads { declared, without_repeats } = @by_operator.get(operator) else return []
 
   var used = List<Signature<T>>()
-  for at, position in positions {
+  for at, position in without_repeats {
     invariant are_distinct(used)
     invariant every each: Signature<T> {
       used.has(each)
         == (@is_best_call(each, expr, priced, sources)
-          and any done in 0..at { declarations[positions[done]] == each })
+          and any done in 0..at { declared[without_repeats[done]] == each })
     }
 
     // As in the pass up the tree, a signature that doesn't fit is dropped before any other lookup.
-    signature = declarations[position]
+    signature = declared[position]
     if expr.admits(signature)
         and signature.score(priced.arguments) is some(score)
         and sources.has(signature.returns)

@@ -4,16 +4,12 @@ part of coerce
 
 // Build this once, and use it for any number of expressions.
 pub type Rules<T: Key + Copy + Owned> {
-  by_operator: Map<Text, List<Signature<T>>>,
-  counted: Map<Text, List<Size>>,  // Positions in each operator's group, from `counted_positions`.
+  by_operator: Map<Text, Overloads<T>>,
   by_source: Map<T, List<Conversion<T>>>,
   by_target: Map<T, List<Conversion<T>>>,
 }
-  claim every operator, group in @by_operator {
-    every each in group { each.operator == operator }
-  }
-  claim every operator, group in @by_operator {
-    @counted.get(operator) is some(positions) and are_counted(positions, group)
+  claim every operator, overloads in @by_operator {
+    every each in overloads.declared { each.operator == operator }
   }
   claim every source, group in @by_source {
     every each in group { each.from == source }
@@ -24,6 +20,12 @@ pub type Rules<T: Key + Copy + Owned> {
   claim every each: Conversion<T> {
     @has_conversion(each) == (@by_target.get(each.to) is some(group) and group.has(each))
   }
+
+// One operator's signatures. Typing goes through all that were `declared`, but a place lists one
+// that was declared twice only once, and finding the repeats at each place would be slow. So
+// `without_repeats` has the position of each one's lowest rank, in the order first declared.
+type Overloads<T: Key + Copy + Owned> { declared: List<Signature<T>>, without_repeats: List<Size> }
+  claim are_without_repeats(@without_repeats, @declared)
 
 // Each of these types converts to the next with cost 0 and rank 0, and the last to the first. A
 // value could go around any number of times, so it would have endlessly many equally good typings.
@@ -52,28 +54,33 @@ pub fn Rules.new(signatures: [Signature<T>], conversions: [Conversion<T>]) -> Ru
   useful = conversions.filter(conversion => conversion.from != conversion.to)
   refuse_free_loops(useful)
 
-  by_operator = signatures.group_by(signature => signature.operator)
-  var counted = Map<Text, List<Size>>()
-  for operator, group in by_operator {
-    invariant every each, its_group in by_operator {
-      _rest.has(each) or counted.get(each) is some(positions) and are_counted(positions, its_group)
-    }
-
-    counted[operator] = counted_positions(group)
-  }
-
   Rules {
-    by_operator,
-    counted,
+    by_operator: to_overloads(signatures.group_by(signature => signature.operator)),
     by_source: useful.group_by(conversion => conversion.from),
     by_target: useful.group_by(conversion => conversion.to),
   }
 }
 
-// A signature that's declared twice counts once. This gives the position of each one's lowest rank,
-// in the order that they were first declared.
-fn counted_positions<T: Key + Copy + Owned>(group: [Signature<T>]) -> List<Size> {
-  claim are_counted(result, group)
+fn to_overloads<T: Key + Copy + Owned>(
+  take groups: Map<Text, List<Signature<T>>>,
+) -> Map<Text, Overloads<T>> {
+  claim every operator, group in old groups {
+    result.get(operator) is some(overloads) and overloads.declared == group
+  }
+
+  claim every operator, _ in result { (old groups).has(operator) }
+
+  var by_operator = Map<Text, Overloads<T>>()
+  for operator, declared in take groups {
+    without_repeats = positions_without_repeats(declared)
+    by_operator.put(operator, Overloads { declared, without_repeats })
+  }
+
+  by_operator
+}
+
+fn positions_without_repeats<T: Key + Copy + Owned>(group: [Signature<T>]) -> List<Size> {
+  claim are_without_repeats(result, group)
 
   var lowest = Map<([T], read T), Size>()
   lowest.reserve(group.size)
@@ -110,7 +117,10 @@ fn refuse_free_loops<T: Key + Copy + Owned>(conversions: [Conversion<T>]) fails 
   }
 }
 
-fn Rules.signatures_of(self, operator: Str) -> [Signature<T>] { @by_operator.get(operator) else [] }
+fn Rules.signatures_of(self, operator: Str) -> [Signature<T>] {
+  overloads = @by_operator.get(operator) else return []
+  overloads.declared
+}
 
 fn Rules.conversions_from(self, source: T) -> [Conversion<T>] { @by_source.get(source) else [] }
 
