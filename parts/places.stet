@@ -165,12 +165,16 @@ fn Rules.best_sources(self, expr: Expr<T>, priced: Priced<T>, target: T) -> Set<
   ways_in = @best_ways_in(expr, priced)
   start = scores.position(target) else panic("the target has a score")
 
-  var sources = Set<T>(), is_found = List.filled(scores.size, false), waiting: List<Size> = [start]
+  // A type may be met once for each conversion from it, so the search goes by position and hashes
+  // nothing.
+  var is_found = List.filled(scores.size, false), waiting: List<Size> = [start]
   while waiting.pop() is some(current) {
     decreases (is_found.count(each => not each), waiting.size)
     invariant is_found.size == scores.size and (is_found[start] or waiting.has(start))
-    invariant every at in 0..scores.size { is_found[at] == sources.has(scores.key_at(at)) }
-    invariant every each in sources { scores.has(each) and @feeds(expr, each, target) }
+    invariant every at in 0..scores.size {
+      if is_found[at] { @feeds(expr, scores.key_at(at), target) }
+    }
+
     invariant every at in waiting { at < scores.size and @feeds(expr, scores.key_at(at), target) }
     invariant every to in 0..scores.size {
       every from in ways_in[to] { not is_found[to] or is_found[from] or waiting.has(from) }
@@ -178,8 +182,16 @@ fn Rules.best_sources(self, expr: Expr<T>, priced: Priced<T>, target: T) -> Set<
 
     if is_found[current] { continue }
     is_found[current] = true
-    sources.add(scores.key_at(current))
     waiting.extend(ways_in[current])
+  }
+
+  var sources = Set<T>()
+  for at in 0..scores.size {
+    invariant every each: T {
+      sources.has(each) == (scores.position(each) is some(done) and done < at and is_found[done])
+    }
+
+    if is_found[at] { sources.add(scores.key_at(at)) }
   }
 
   sources
