@@ -7,13 +7,11 @@ pub module
 
 import graph { Graph }
 
-part parts/trees
-part parts/rules
-part parts/costs
-part parts/choices
-part parts/ambiguity
-part parts/places
+// The code.
+part parts/trees, parts/rules, parts/costs, parts/choices, parts/ambiguity, parts/places
 part parts/untypable
+
+// The words that the claims below are written in, and the lemmas that prove them.
 part parts/meaning
 part lemmas/rules, lemmas/pricing, lemmas/best_steps, lemmas/pins, lemmas/depth, lemmas/ambiguity
 part lemmas/blame, lemmas/places, lemmas/place_signatures, lemmas/infer
@@ -34,6 +32,8 @@ pub fn Rules.resolve(self, expr: Expr<T>, wanted: T, level_limit: Int = max_leve
     fails TooDeep {
   claim terminates
   claim never panics except [add, "deep recursion"]
+
+  // Every other typing costs more, or costs the same and has a higher rank.
   claim if succeeds and result is :typed(tree) {
     @is_cheapest(tree, expr, wanted) and every other: Typed<T> {
       if @is_typing(other, expr, wanted) and other != tree {
@@ -42,6 +42,7 @@ pub fn Rules.resolve(self, expr: Expr<T>, wanted: T, level_limit: Int = max_leve
     }
   }
 
+  // A tie that's shown is a real one.
   claim if succeeds and result is :ambiguous(tie) {
     tie.first != tie.second
       and @is_best(tie.first, expr, wanted)
@@ -49,13 +50,7 @@ pub fn Rules.resolve(self, expr: Expr<T>, wanted: T, level_limit: Int = max_leve
   }
 
   // A pinned call gets exactly its pinned signature, or the expression is refused.
-  claim if succeeds {
-    match result {
-      :typed(tree) => tree.obeys_pins(expr)
-      :ambiguous(tie) => tie.first.obeys_pins(expr) and tie.second.obeys_pins(expr)
-      :untypable(_) => true
-    }
-  }
+  claim if succeeds { result.obeys_pins(expr) }
 
   // The path leads to where the two differ, and there's no tie before it.
   claim if succeeds and result is :ambiguous(tie) {
@@ -66,10 +61,12 @@ pub fn Rules.resolve(self, expr: Expr<T>, wanted: T, level_limit: Int = max_leve
       }
   }
 
+  // It's refused only if it can't have the wanted type, and the smallest subtree is blamed.
   claim if succeeds and result is :untypable(found) {
     @blames_smallest(found, expr) and every tree: Typed<T> { not @is_typing(tree, expr, wanted) }
   }
 
+  // The reason is true, and the path leads to the leftmost subtree that could be blamed.
   claim if succeeds and result is :untypable(found) {
     @is_reason(found.reason, found.subtree, wanted)
       and expr.leads_to(found.path, found.subtree)
@@ -83,12 +80,9 @@ pub fn Rules.resolve(self, expr: Expr<T>, wanted: T, level_limit: Int = max_leve
     }
   }
 
+  // Neither the expression nor a typing that's returned is over the limit.
   claim if succeeds {
-    expr.is_within(level_limit) and match result {
-      :typed(tree) => tree.is_within(level_limit)
-      :ambiguous(tie) => tie.first.is_within(level_limit) and tie.second.is_within(level_limit)
-      :untypable(_) => true
-    }
+    expr.is_within(level_limit) and result.is_within(level_limit)
   }
 
   priced = @price(expr, level_limit)
@@ -115,20 +109,17 @@ pub fn Rules.infer(self, expr: Expr<T>, level_limit: Int = max_levels) -> Outcom
     }
   }
 
+  // A tie that's shown is a real one.
   claim if succeeds and result is :ambiguous(tie) {
     tie.first != tie.second
       and @is_best_overall(tie.first, expr)
       and @is_best_overall(tie.second, expr)
   }
 
-  claim if succeeds {
-    match result {
-      :typed(tree) => tree.obeys_pins(expr)
-      :ambiguous(tie) => tie.first.obeys_pins(expr) and tie.second.obeys_pins(expr)
-      :untypable(_) => true
-    }
-  }
+  // A pinned call gets exactly its pinned signature, or the expression is refused.
+  claim if succeeds { result.obeys_pins(expr) }
 
+  // The path leads to where the two differ, and there's no tie before it.
   claim if succeeds and result is :ambiguous(tie) {
     expr.leads_to(tie.path, tie.subtree)
       and tie.first.differs_at(tie.second, tie.path)
@@ -137,30 +128,29 @@ pub fn Rules.infer(self, expr: Expr<T>, level_limit: Int = max_levels) -> Outcom
       }
   }
 
-  // It's refused only if it can have no type at all, and for a reason that holds whatever is
-  // wanted.
+  // It's refused only if it can have no type at all, and the smallest subtree is blamed.
   claim if succeeds and result is :untypable(found) {
     not @is_typable(expr) and @blames_smallest(found, expr)
   }
 
+  // The reason is true whatever is wanted, and the path leads to the leftmost subtree that could be
+  // blamed.
   claim if succeeds and result is :untypable(found) {
     (every wanted: T { @is_reason(found.reason, found.subtree, wanted) })
       and expr.leads_to(found.path, found.subtree)
       and @is_clear_left_of(expr, found.path, found.subtree.node_count())
   }
 
+  // It only fails if the expression or one of its best typings is too deep.
   claim if fails and expr.is_within(level_limit) {
     any tree: Typed<T> {
       @is_best_overall(tree, expr) and not tree.is_within(level_limit)
     }
   }
 
+  // Neither the expression nor a typing that's returned is over the limit.
   claim if succeeds {
-    expr.is_within(level_limit) and match result {
-      :typed(tree) => tree.is_within(level_limit)
-      :ambiguous(tie) => tie.first.is_within(level_limit) and tie.second.is_within(level_limit)
-      :untypable(_) => true
-    }
+    expr.is_within(level_limit) and result.is_within(level_limit)
   }
 
   priced = @price(expr, level_limit)
@@ -208,7 +198,10 @@ pub fn Rules.ties(self, expr: Expr<T>, wanted: T, level_limit: Int = max_levels)
     }
   }
 
+  // The places are in reading order, and none is inside another.
   claim if succeeds { are_in_order(result) }
+
+  // A place has each signature that some best typing uses there, once, and no other.
   claim if succeeds {
     every place in result {
       @lists_signatures(place.signatures, expr, wanted, place.path)
@@ -229,12 +222,15 @@ pub fn Rules.infer_ties(self, expr: Expr<T>, level_limit: Int = max_levels) -> L
   claim terminates
   claim never panics except [add, "deep recursion"]
   claim succeeds == expr.is_within(level_limit)
+
+  // Every listed place is a real tie.
   claim if succeeds {
     every place in result {
       expr.leads_to(place.path, place.subtree) and @is_tie_overall(expr, place.path)
     }
   }
 
+  // Every disagreement between best typings is at or inside a listed place.
   claim if succeeds {
     every path: List<Size> {
       if @is_tie_overall(expr, path) {
@@ -243,7 +239,10 @@ pub fn Rules.infer_ties(self, expr: Expr<T>, level_limit: Int = max_levels) -> L
     }
   }
 
+  // The places are in reading order, and none is inside another.
   claim if succeeds { are_in_order(result) }
+
+  // A place has each signature that some best typing uses there, once, and no other.
   claim if succeeds {
     every place in result {
       are_distinct(place.signatures) and every each: Signature<T> {
@@ -282,10 +281,13 @@ pub fn Rules.costs(self, expr: Expr<T>, level_limit: Int = max_levels) -> Map<T,
   claim terminates
   claim never panics except [add, "deep recursion"]
   claim succeeds == expr.is_within(level_limit)
+
+  // Each cost is that of some typing.
   claim if succeeds {
     every each, cost in result { @has_typing_at_cost(expr, each, cost) }
   }
 
+  // No type is left out, and no typing costs less than what's given for its type.
   claim if succeeds {
     every wanted: T {
       every tree: Typed<T> {

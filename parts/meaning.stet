@@ -261,6 +261,15 @@ pub spec fn Typed.obeys_pins(self, expr: Expr<T>) -> Bool {
   }
 }
 
+// Whether each typing that the outcome holds obeys the expression's pins.
+pub spec fn Outcome.obeys_pins(self, expr: Expr<T>) -> Bool {
+  match self {
+    :typed(tree) => tree.obeys_pins(expr)
+    :ambiguous(tie) => tie.first.obeys_pins(expr) and tie.second.obeys_pins(expr)
+    :untypable(_) => true
+  }
+}
+
 pub spec fn Rules.has_typing_at_cost(self, expr: Expr<T>, wanted: T, cost: Int) -> Bool {
   opaque
   any tree: Typed<T> { @is_typing(tree, expr, wanted) and tree.total_cost() == cost }
@@ -407,5 +416,14 @@ pub spec fn Typed.is_within(self, levels: Int) -> Bool {
     :leaf(_, _) => true
     :call(_, arguments) => every at in 0..arguments.size { arguments[at].is_within(levels - 1) }
     :convert(_, inner) => inner.is_within(levels - 1)
+  }
+}
+
+// Whether each typing that the outcome holds has at most this many levels.
+pub spec fn Outcome.is_within(self, levels: Int) -> Bool {
+  match self {
+    :typed(tree) => tree.is_within(levels)
+    :ambiguous(tie) => tie.first.is_within(levels) and tie.second.is_within(levels)
+    :untypable(_) => true
   }
 }
