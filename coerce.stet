@@ -9,7 +9,7 @@ import graph { Graph }
 
 // The code.
 part parts/trees, parts/rules, parts/costs, parts/choices, parts/ambiguity, parts/places
-part parts/untypable
+part parts/untypable, parts/printing
 
 // The words that the claims below are written in, and the lemmas that prove them.
 part parts/meaning

@@ -16,12 +16,6 @@ pub data Ambiguity<T: Key + Copy + Owned> {
   second: Typed<T>,
 }
 
-Ambiguity<T: Key + Copy + Owned + Shown> is Shown {
-  fn text(self) -> Text {
-    "{@subtree} is ambiguous, as these both cost {@first.cost()}:\n  {@first}\n  {@second}"
-  }
-}
-
 // The best way to give the expression a type that it can have, or two that tie.
 fn Rules.typing_or_tie(self, expr: Expr<T>, priced: Priced<T>, target: T, levels: Int) -> Outcome<T>
     fails TooDeep {

@@ -31,13 +31,6 @@ type Overloads<T: Key + Copy + Owned> { declared: List<Signature<T>>, without_re
 // value could go around any number of times, so it would have endlessly many equally good typings.
 pub data FreeLoop<T: Key + Copy + Owned> { types: List<T> }
 
-FreeLoop<T: Key + Copy + Owned + Shown> is Shown {
-  fn text(self) -> Text {
-    names = listed(@types, ", ")
-    "the conversions between {names} form a loop that costs nothing, so give one of them a cost or a rank"
-  }
-}
-
 // A conversion from a type to itself is ignored, so a table of costs may include its diagonal.
 pub fn Rules.new(signatures: [Signature<T>], conversions: [Conversion<T>]) -> Rules<T>
     fails FreeLoop<T> {

@@ -34,10 +34,6 @@ pub data Pin<T: Key + Copy + Owned> { parameters: List<T>, returns: T }
 // Only a call has a signature to be pinned to.
 pub data PinnedLeaf { label: Text }
 
-PinnedLeaf is Shown {
-  fn text(self) -> Text { "{@label} is a leaf, so it can't be pinned" }
-}
-
 // A leaf has a label, which is only carried along, and a type. A call names an operator.
 pub type Node<T: Key + Copy + Owned> = leaf(Text, T) | call(Text, List<Expr<T>>)
 
@@ -110,85 +106,5 @@ pub fn Typed.cost(self) -> Int {
     :leaf(_, _) => 0
     :call(_, arguments) => arguments.sum(argument => argument.cost())
     :convert(conversion, inner) => inner.cost() + conversion.cost
-  }
-}
-
-// A rank never shows in printed text, so a declaration prints as a record that lacks that field.
-pub Signature<T: Key + Copy + Owned + Shown> is Shown {
-  fn text(self) -> Text {
-    shown = UnrankedSignature { operator: @operator, parameters: @parameters, returns: @returns }
-    "{shown}".trim_prefix("Unranked")
-  }
-}
-
-pub Conversion<T: Key + Copy + Owned + Shown> is Shown {
-  fn text(self) -> Text {
-    shown = UnrankedConversion { from: @from, to: @to, cost: @cost, is_lossy: @is_lossy }
-    "{shown}".trim_prefix("Unranked")
-  }
-}
-
-data UnrankedSignature<T: Key + Copy + Owned> { operator: Text, parameters: List<T>, returns: T }
-data UnrankedConversion<T: Key + Copy + Owned> { from: T, to: T, cost: u32, is_lossy: Bool }
-
-// Prints as `from (whole, whole) to decimal`.
-pub Pin<T: Key + Copy + Owned + Shown> is Shown {
-  fn text(self) -> Text { "from ({listed(@parameters, ", ")}) to {@returns}" }
-}
-
-// Prints as `+(count, 2.5)`. This doesn't recurse, so a tree that was too deep can still be logged.
-pub Expr<T: Key + Copy + Owned> is Shown {
-  fn text(self) -> Text {
-    var out = "", pending = List<Piece<T>>()
-    pending.push(:subtree(self))
-    while pending.pop() is some(piece) {
-      match piece {
-        :punctuation(mark) => out.add(mark)
-        :subtree(expr) => match expr.node {
-          :leaf(label, _) => out.add(label)
-          :call(operator, arguments) => {
-            out.add("{operator}(")
-            pending.push(:punctuation(")"))
-            for at, argument in reverse arguments {
-              pending.push(:subtree(argument))
-              if at > 0 { pending.push(:punctuation(", ")) }
-            }
-          }
-        }
-      }
-    }
-
-    out
-  }
-}
-
-type Piece<T: Key + Copy + Owned> = punctuation(Str) | subtree(read Expr<T>)
-
-// Prints as `+(count: whole -> decimal, 2.5: decimal): decimal`, with `~>` for a lossy conversion.
-// Every node shows its type, so that two signatures with the same parameters can be told apart.
-pub Typed<T: Key + Copy + Owned + Shown> is Shown {
-  fn text(self) -> Text {
-    var out = ""
-    @write(edit out)
-    out
-  }
-}
-
-fn Typed.write<T: Key + Copy + Owned + Shown>(self, edit out: Text) {
-  match self {
-    :leaf(label, own_type) => out.add("{label}: {own_type}")
-    :call(signature, arguments) => {
-      out.add("{signature.operator}(")
-      for at, argument in arguments {
-        if at > 0 { out.add(", ") }
-        argument.write(edit out)
-      }
-
-      out.add("): {signature.returns}")
-    }
-    :convert(conversion, inner) => {
-      inner.write(edit out)
-      out.add(" {if conversion.is_lossy { "~>" } else { "->" }} {conversion.to}")
-    }
   }
 }

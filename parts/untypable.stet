@@ -14,30 +14,6 @@ pub type Reason<T: Key + Copy + Owned> =
   | undeclared_pin(Pin<T>)
   | pin_does_not_fit(Pin<T>, List<List<T>>)  // There's a list for each argument.
 
-Untypable<T: Key + Copy + Owned + Shown> is Shown {
-  fn text(self) -> Text {
-    why = match @reason {
-      :unknown_operator => "its operator is unknown"
-      :wrong_argument_count =>
-        "no signature takes {@subtree.arguments().size.with_noun("argument", "arguments")}"
-      :no_signature_fits(choices) => "no signature takes ({listed_choices(choices)})"
-      :not_wanted_type(wanted, types) => "it can be {listed(types, " or ")}, but not {wanted}"
-      :undeclared_pin(pin) => "its pin, {pin}, isn't a declared signature"
-      :pin_does_not_fit(pin, choices) => "its pin, {pin}, doesn't take ({listed_choices(choices)})"
-    }
-
-    "can't type {@subtree}: {why}"
-  }
-}
-
-fn listed<T: Shown>(types: [T], separator: Str) -> Text {
-  types.map(each_type => "{each_type}").join(separator)
-}
-
-fn listed_choices<T: Shown>(choices: [List<T>]) -> Text {
-  choices.map(types => listed(types, " or ")).join(", ")
-}
-
 // Explains why the expression can't be given the wanted type.
 fn Rules.explain(self, expr: Expr<T>, priced: Priced<T>, wanted: T) -> Untypable<T> {
   proved require @is_priced(priced, expr)

@@ -1,4 +1,3 @@
-import coerce { Conversion, Signature }
 import ./language { Kind, abs, language, less, neg, one, plus, price, qty, times_price }
 
 test "a rank on either signature settles a tie in favor of the other" {
@@ -73,12 +72,4 @@ test "a signature that's declared at several ranks doesn't tie with itself" {
     .with_signature("neg", [:whole], :whole, rank: 3)
     .with_signature("neg", [:whole], :whole, rank: 1)
   expect ranked.rules().resolve(neg(qty()), :whole) is :typed(:call(used, _)) and used.rank == 1
-}
-
-test "a declaration prints without its rank" {
-  rank: u32 = each(0, 7)
-  expect "{Signature<Text> { operator: "neg", parameters: ["a"], returns: "b", rank }}"
-    == `Signature { operator: "neg", parameters: ["a"], returns: "b" }`
-  expect "{Conversion<Kind> { from: :whole, to: :text, cost: 6, rank }}"
-    == `Conversion { from: whole, to: text, cost: 6, is_lossy: false }`
 }

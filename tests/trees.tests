@@ -1,10 +1,5 @@
-import coerce { Conversion, Expr, Typed, call, leaf }
+import coerce { Conversion, Expr, Typed }
 import ./language { Kind, abs, price, signature }
-
-test "an expression prints as nested calls" {
-  expr: Expr<Kind> = call("+", [leaf("count", :whole), call("pi", [])])
-  expect "{expr}" == "+(count, pi())"
-}
 
 test "allowing a loss marks one node, and not its arguments" {
   expect abs(price()).allowing_loss() == Expr { node: :call("abs", [price()]), allows_loss: true }
