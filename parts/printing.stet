@@ -62,20 +62,41 @@ fn Typed.write<T: Key + Copy + Owned + Shown>(self, edit out: Text) {
 // A rank never shows in printed text, so a declaration prints as a record that lacks that field.
 pub Signature<T: Key + Copy + Owned + Shown> is Shown {
   fn text(self) -> Text {
-    shown = UnrankedSignature { operator: @operator, parameters: @parameters, returns: @returns }
-    "{shown}".trim_prefix("Unranked")
+    var out = room_for_declaration()
+    write_field("Signature \{ operator: ", @operator, edit out)
+    write_field(", parameters: ", @parameters, edit out)
+    write_field(", returns: ", @returns, edit out)
+    out.add(" }")
+    out
   }
 }
 
 pub Conversion<T: Key + Copy + Owned + Shown> is Shown {
   fn text(self) -> Text {
-    shown = UnrankedConversion { from: @from, to: @to, cost: @cost, is_lossy: @is_lossy }
-    "{shown}".trim_prefix("Unranked")
+    var out = room_for_declaration()
+    write_field("Conversion \{ from: ", @from, edit out)
+    write_field(", to: ", @to, edit out)
+    out.add(", cost: {@cost}, is_lossy: {@is_lossy} }")
+    out
   }
 }
 
-data UnrankedSignature<T: Key + Copy + Owned> { operator: Text, parameters: List<T>, returns: T }
-data UnrankedConversion<T: Key + Copy + Owned> { from: T, to: T, cost: u32, is_lossy: Bool }
+// Most declarations fit, which saves growing the text for each field.
+fn room_for_declaration() -> Text {
+  var out = ""
+  out.reserve(128)
+  out
+}
+
+// A text or a Char is quoted where it's part of a record or a tuple, but not by itself. Stet has no
+// call for that form, so this prints a pair and keeps its first part. A list of one wouldn't do,
+// since a list of Ascii prints as a text.
+fn write_field<T: Shown>(label: Str, value: T, edit out: Text) {
+  pair: (read T, ()) = (value, ())
+  printed = "{pair}"
+  out.add(label)
+  out.add(printed["(".size..printed.size - ", ())".size])
+}
 
 // Prints as `from (whole, whole) to decimal`.
 pub Pin<T: Key + Copy + Owned + Shown> is Shown {

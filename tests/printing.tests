@@ -26,6 +26,8 @@ test "a declaration quotes and escapes its texts, as a record does" {
 test "a declaration prints types of any kind as a record does" {
   expect "{Signature<u8> { operator: "f", parameters: [65, 200], returns: 66 }}"
     == `Signature { operator: "f", parameters: [65, 200], returns: 66 }`
+  expect "{Signature<Ascii> { operator: "f", parameters: ['a'], returns: 'b' }}"
+    == `Signature { operator: "f", parameters: "a", returns: 98 }`
   expect "{Signature<Char> { operator: "f", parameters: [], returns: 'a' }}"
     == `Signature { operator: "f", parameters: [], returns: 'a' }`
   expect "{Conversion<List<Text>> { from: [], to: ["a"], cost: 1 }}"
