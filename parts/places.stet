@@ -186,6 +186,7 @@ fn Rules.best_sources(self, expr: Expr<T>, priced: Priced<T>, target: T) -> Set<
   }
 
   var sources = Set<T>()
+  sources.reserve(is_found.count(each => each))
   for at in 0..scores.size {
     invariant every each: T {
       sources.has(each) == (scores.position(each) is some(done) and done < at and is_found[done])
