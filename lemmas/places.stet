@@ -191,6 +191,7 @@ proof fn tie_is_below<T: Key + Copy + Owned>(
       }
     }
   } by {
+    attaining_is_best(rules, priced, expr, target)
     parts_attain(rules, priced, first, expr, target)
     parts_attain(rules, priced, second, expr, target)
     if first is :call(signature, arguments)
