@@ -5,7 +5,7 @@
 // safe for any shape of tree, with large types, is a question for test/deep/deep.stet.
 
 import coerce { Conversion, Expr, Rules, Signature, call, leaf, max_levels }
-import /test/helpers { buried }
+import ../test/helpers { buried }
 import ./language { Kind, abs, language, price, qty, shown }
 
 // README.md recommends the first for a small stack.

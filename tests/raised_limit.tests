@@ -2,7 +2,7 @@
 
 import coerce { Expr, call, leaf }
 import tasks
-import /test/helpers { buried, native_limit }
+import ../test/helpers { buried, native_limit }
 import ./depth { deep_mistake, deep_sum, deep_tie }
 import ./language { Kind, Language, language, price, shown }
 

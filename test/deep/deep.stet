@@ -2,7 +2,7 @@
 // test/small_stack.sh runs this on a host's thread with 2 MiB of stack, as JavaScript and as Wasm.
 
 import coerce { Conversion, Expr, Rules, Signature, call, leaf, max_levels }
-import /test/helpers { brief_path, buried, check_answer, summary, tally }
+import ../helpers { brief_path, buried, check_answer, summary, tally }
 
 // Summaries of what resolve and infer, the two lists of ties, and costs give.
 data Answers { outcome: Text, places: Text, costs: Text }
